@@ -1,0 +1,30 @@
+// What comes out of the ground: pits, and their counts of each style of pottery.
+import json { Json }
+
+// A pit's whole assemblage. Shares are whole numbers, so that two fits compare exactly.
+pub const whole = 10_000
+
+pub type Share = Int where 0 <= it <= whole
+pub type Count = Int where 0 <= it <= 999_999, "has to be a whole number from 0 to 999,999"
+pub type PitId = Int
+
+// There's a count for each style, in the order of the dig's styles.
+pub data Pit { key id: PitId, name: Text, counts: List<Count>, is_aside: Bool = false }
+pub Pit is Json
+
+pub fn Pit.total(self) -> Int { @counts.sum(count => Int(count)) }
+
+// A pit with no sherds says nothing about fashion, so it waits with those that were set aside.
+pub fn Pit.is_shelved(self) -> Bool { not @is_aside and @total() > 0 }
+
+// How much of this pit's pottery is in one style, rounded down.
+pub fn Pit.share(self, style: Int) -> Share {
+  total = @total()
+  if total == 0 { 0 } else { @counts[style] * whole / total }
+}
+
+// One style's share of each pit.
+pub fn column(pits: [Pit], style: Int) -> List<Share> { pits.map(pit => pit.share(style)) }
+
+expect Pit { id: 0, name: "Well", counts: [1, 2] }.share(1) == 6666
+expect Pit { id: 0, name: "Well", counts: [0, 0] }.share(1) == 0
