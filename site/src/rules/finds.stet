@@ -8,6 +8,28 @@ pub type Share = Int where 0 <= it <= whole
 pub type Count = Int where 0 <= it <= 999_999, "has to be a whole number from 0 to 999,999"
 pub type PitId = Int
 
+// The kinds of pot that the page can draw. A style is named by the student, and drawn as one of
+// them.
+pub table Ware | label: Str {
+  corded       | "Cord-marked"
+  dotted       | "Punctate"
+  zigzag       | "Zigzag"
+  banded       | "Red-banded"
+  lattice      | "Lattice"
+  combed       | "Wave-combed"
+  ringed       | "Blue-ringed"
+  checked      | "Check-stamped"
+  fluted       | "Fluted"
+  scaled       | "Fish-scale"
+  toothed      | "Wolf-tooth"
+  stepped      | "Step-fret"
+}
+
+pub Ware is Json
+
+pub data Style { key ware: Ware, name: Text }
+pub Style is Json
+
 // There's a count for each style, in the order of the dig's styles.
 pub data Pit { key id: PitId, name: Text, counts: List<Count>, is_aside: Bool = false }
 pub Pit is Json

@@ -1,0 +1,49 @@
+import ./helpers { dig_of, shelf_ids }
+
+// The right order is 0, 2, 1, or its reverse.
+fn three_pits() -> Dig { dig_of([[9, 1], [2, 8], [5, 5]]) }
+
+test "a move is kept only if it improves the fit" {
+  var dig = three_pits()
+  expect not dig.improve([2, 1, 0]) and not dig.improve([1, 0, 2])
+  expect shelf_ids(dig) == [0, 1, 2] and dig.score() == 850
+  expect dig.improve([0, 2, 1])
+  expect shelf_ids(dig) == [0, 2, 1] and dig.score() == 1000
+}
+
+test "a nonsensical proposal loses no pit" {
+  expect shelf_ids(three_pits().arranged([1, 1, 7, 0])) == [2, 1, 0]
+}
+
+test "the first pin turns the stack over if it has to, and a later one moves a pit" {
+  var dig = three_pits()
+  expect not dig.is_dated()
+  expect dig.pin(Pin { earlier: 0, later: 1 })
+  expect shelf_ids(dig) == [2, 1, 0] and dig.is_dated()
+  expect dig.pin(Pin { earlier: 2, later: 1 })
+  expect shelf_ids(dig) == [1, 2, 0]
+  expect not dig.pin(Pin { earlier: 1, later: 0 })
+}
+
+test "pins hold by way of a pit that's set aside" {
+  var dig = three_pits()
+  expect dig.pin(Pin { earlier: 2, later: 1 }) and dig.pin(Pin { earlier: 1, later: 0 })
+  dig.set_aside(1, true)
+  expect dig.shelf_pins() == [Pin { earlier: 2, later: 0 }]
+  expect shelf_ids(dig.arranged([2, 0])) == [0, 2]
+}
+
+test "a pin to a pit that's off the shelves dates nothing" {
+  var dig = dig_of([[9, 1], [0, 0], [5, 5]])
+  expect dig.pin(Pin { earlier: 1, later: 0 })
+  expect not dig.is_dated()
+}
+
+test "saved text that breaks a pin isn't read" {
+  var dig = three_pits()
+  expect dig.pin(Pin { earlier: 2, later: 0 })
+  saved = json.encode(dig)
+  expect json.try_decode<Dig>(saved) == dig
+  expect json.try_decode<Dig>(saved.replace(`"earlier":2,"later":0`, `"earlier":0,"later":2`))
+    is none
+}
