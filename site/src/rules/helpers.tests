@@ -1,5 +1,6 @@
 import ./dig { Dig }
 import ./finds { Count, Pit, PitId, Style, Ware }
+import ./search
 
 // Each pit's id is its place among the rows.
 pub fn dig_of(rows: [List<Count>]) -> Dig {
@@ -9,3 +10,13 @@ pub fn dig_of(rows: [List<Count>]) -> Dig {
 }
 
 pub fn shelf_ids(dig: Dig) -> List<PitId> { dig.shelved().map(pit => pit.id) }
+
+// Sorts to the end. The dig has to keep every move that the search proposes, just as it's proposed.
+pub fn sorted(take dig: Dig) -> Dig {
+  while search.propose(dig) is some(proposal) {
+    expect dig.improve(proposal.order)
+    expect shelf_ids(dig) == proposal.order
+  }
+
+  dig
+}
