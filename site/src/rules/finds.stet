@@ -1,8 +1,12 @@
 // What comes out of the ground: pits, and their counts of each style of pottery.
 import json { Json }
+import unicode
 
 // A pit's whole assemblage. Shares are whole numbers, so that two fits compare exactly.
 pub const whole = 10_000
+
+// Past this, the shelves can't be taken in at a glance, and the search gets slow.
+pub const max_pits = 60
 
 pub type Share = Int where 0 <= it <= whole
 pub type Count = Int where 0 <= it <= 999_999, "has to be a whole number from 0 to 999,999"
@@ -47,6 +51,16 @@ pub fn Pit.share(self, style: Int) -> Share {
 
 // One style's share of each pit.
 pub fn column(pits: [Pit], style: Int) -> List<Share> { pits.map(pit => pit.share(style)) }
+
+// A name that's in the list twice, whatever its capitals.
+pub fn repeated_name(names: [Text]) -> Text? {
+  var seen = Set<Text>()
+  for name in names {
+    if not seen.add(unicode.name_key(name)) { return name }
+  }
+
+  none
+}
 
 expect Pit { id: 0, name: "Well", counts: [1, 2] }.share(1) == 6666
 expect Pit { id: 0, name: "Well", counts: [0, 0] }.share(1) == 0

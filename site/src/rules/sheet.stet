@@ -1,0 +1,96 @@
+// Reads and writes a table as a spreadsheet has it, with a row for each pit and a column for each
+// style.
+import csv
+import unicode
+import ./dig { Dig }
+import ./finds { Count, Pit, PitId, Style, Ware, max_pits, repeated_name }
+
+pub data Unreadable { why: Text }
+
+// The cells may be separated by commas, semicolons or tabs.
+pub fn read(text: Str) -> Dig {
+  separator = csv.guess_separator(text)
+  raw = csv.rows(csv.repair(text, separator), separator) catch problem {
+    fail Unreadable { why: "On line {problem.line}, {problem.kind.message()}." }
+  }
+
+  rows = raw.map(row => tidy(row)).filter(row => not row.is_empty())
+  if rows.size < 2 or rows[0].size < 2 {
+    fail Unreadable { why: "A table needs a row of style names, and then a row for each pit." }
+  }
+
+  if rows.size - 1 > max_pits {
+    fail Unreadable { why: "There's room for {max_pits} pits, and this has {rows.size - 1}." }
+  }
+
+  styles = read_styles(rows[0][1..])
+  var pits = List<Pit>()
+  for id, row in rows[1..] { pits.push(read_pit(id, row, styles)) }
+  check_names(pits.map(pit => pit.name), "pit")
+  Dig(styles, pits)
+}
+
+// Spreadsheets pad their rows with empty cells, which are dropped.
+fn tidy(row: [Text]) -> List<Text> {
+  var cells = row.map(cell => csv.unescape_formula(unicode.trim(cell)))
+  while cells.last() == "" { _ = cells.pop() }
+  cells
+}
+
+fn check_names(names: [Text], noun: Str) {
+  if names.has("") { fail Unreadable { why: "Every {noun} needs a name." } }
+  if repeated_name(names) is some(name) {
+    fail Unreadable { why: "Two {noun}s are called {name}." }
+  }
+}
+
+// A style that's named after a ware is drawn as that ware, and the others take what's left.
+fn read_styles(names: [Text]) -> List<Style> {
+  if names.size > Ware.all.size {
+    fail Unreadable { why: "There's room for {Ware.all.size} styles, and this has {names.size}." }
+  }
+
+  check_names(names, "style")
+  var styles = List<Style>(), spare = Ware.all.filter(ware => not names.has(ware.label))
+  for name in names {
+    ware = Ware.all.first_where(known => known.label == name) else spare.remove(0)
+    styles.push(Style { ware, name })
+  }
+
+  styles
+}
+
+// A cell that's blank means that none were found.
+fn read_pit(id: PitId, row: [Text], styles: [Style]) -> Pit {
+  name = row[0]
+  if row.size - 1 > styles.size {
+    fail Unreadable { why: "{name} has more counts than there are styles." }
+  }
+
+  var counts = List.filled(styles.size, Count(0))
+  for at, cell in row[1..] {
+    if cell.is_empty() { continue }
+    counts[at] = read_count(cell) else fail Unreadable {
+      why: "{name} has “{cell}” for {styles[at].name}. A count is plain digits, from 0 to 999999.",
+    }
+  }
+
+  Pit { id, name, counts }
+}
+
+fn read_count(cell: Str) -> Count? { Count.of(try cell.to_int()) }
+
+// The pits are written from the top shelf down.
+pub fn write(dig: Dig) -> Text {
+  var out = csv.Writer.for_people(',')
+  out.write_cell("Pit")
+  for style in dig.styles { out.write_cell(style.name) }
+  out.end_row()
+  for pit in dig.pits {
+    out.write_cell(pit.name)
+    for count in pit.counts { out.write_cell("{count}") }
+    out.end_row()
+  }
+
+  out.take_text()
+}

@@ -1,0 +1,44 @@
+import ./helpers { dig_of }
+
+fn complaint(text: Str) -> Text {
+  _ = read(text) catch problem { return problem.why }
+  ""
+}
+
+test "cells pasted from a spreadsheet are read, and blanks are zero" {
+  dig = read("\tPlain\tCord-marked\t\nWell\t\t 4\t\n\t\t\t\nKiln, north\t7\n")
+  expect dig.styles
+    == [Style { ware: :dotted, name: "Plain" }, Style { ware: :corded, name: "Cord-marked" }]
+  expect dig.pits == [
+    Pit { id: 0, name: "Well", counts: [0, 4] },
+    Pit { id: 1, name: "Kiln, north", counts: [7, 0] },
+  ]
+}
+
+test "a mistake gets a sentence that says what's wrong" {
+  expect complaint(each("", "Pit,A,B", "Pit\nWell")).starts_with("A table needs a row")
+  expect complaint("Pit,A,a\nWell,1,2") == "Two styles are called a."
+  expect complaint("Pit,A\nWell,1\nWell,2") == "Two pits are called Well."
+  expect complaint("Pit,A\n,1") == "Every pit needs a name."
+  expect complaint("Pit,A\nWell,1,2") == "Well has more counts than there are styles."
+  expect complaint("Pit,A\n\"Well,1") == "On line 2, a quote isn't closed."
+  expect complaint("Pit{",A".repeat(13)}\nWell,1") == "There's room for 12 styles, and this has 13."
+  expect complaint("Pit,A{"\nWell,1".repeat(61)}") == "There's room for 60 pits, and this has 61."
+}
+
+test "a count is never guessed at" {
+  cell = each("-1", "2.5", "lots", "1000000")
+  expect complaint("Pit,A\nWell,{cell}").starts_with("Well has “{cell}” for A.")
+}
+
+test "a name that looks like a formula is disarmed, and comes back as it was" {
+  dig = read("Pit,A\n=1+1,3")
+  expect write(dig) == "Pit,A\r\n\"'=1+1\",\"3\"\r\n"
+  expect read(write(dig)) == dig
+}
+
+test "what's written reads back" (first: (Count, Count), others: List<(Count, Count)>) {
+  rows = [first] + others[..min(others.size, max_pits - 1)]
+  dig = dig_of(rows.map(((a, b)) => [a, b]))
+  expect read(write(dig)) == dig
+}
