@@ -1,0 +1,46 @@
+.cabinet {
+  /* The columns lie between the pits' names and the margin where pins go. */
+  --names: 158px;
+  --margin: 44px;
+  padding-top: 12px;
+  border: 7px solid #6b4529;
+  border-radius: 10px;
+  background: radial-gradient(120% 90% at 50% 0, #2c3a3a, #182222);
+  box-shadow: inset 0 2px 18px #000a, 0 0 0 1px #3d2614, 0 14px 30px -14px #2b170899;
+  color: #efe4cf;
+}
+
+.styles { display: flex; margin: 0 var(--margin) 6px var(--names) }
+
+.style {
+  display: flex;
+  flex-basis: 0;
+  flex-direction: column;
+  align-items: center;
+  gap: 4px;
+  min-width: 0;
+  font: 0.85rem/1.15 var(--font-heading);
+  text-align: center;
+}
+
+.style span { max-width: 100%; max-height: 3.45em; overflow: hidden; text-overflow: ellipsis }
+
+.shelves { position: relative }
+
+.spindles {
+  position: absolute;
+  left: var(--names);
+  width: calc(100% - var(--names) - var(--margin));
+  height: 100%;
+}
+
+.spindles path { fill-opacity: 0.2; stroke-opacity: 0.4 }
+
+@media (prefers-reduced-motion: no-preference) {
+  .spindles path { transition: d 0.6s ease-in-out }
+}
+
+@media (max-width: 720px) {
+  .cabinet { --names: 104px; --margin: 20px; border-width: 4px }
+  .style span { max-height: 7em; font-size: 0.75rem; white-space: nowrap; writing-mode: vertical-rl }
+}
