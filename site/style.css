@@ -10,3 +10,15 @@
 }
 
 html, body { background: light-dark(#f3ead8, #191512) }
+
+.panel {
+  display: grid;
+  grid-template-columns: minmax(0, 1fr);
+  gap: 10px;
+  padding: 14px 16px;
+  border: 1px solid light-dark(#dfd0b4, #3d3329);
+  border-radius: 8px;
+  background: var(--paper);
+}
+
+.panel h2 { font-size: 1.15rem }

@@ -1,10 +1,33 @@
 // Orders undated pits by their pottery, so that each style rises and fades just once.
+import widgets/shortcuts
+import widgets/tooltips
 import ./bench
 import ./views/cabinet { Cabinet }
+import ./views/fit_panel { FitPanel }
 import ./views/pottery { Patterns }
+import ./views/toolbar { Toolbar, UndoButtons }
+
+type Shortcut = undo | redo
+
+const commands = [
+  shortcuts.Command { id: Shortcut.undo, label: "Undo", keys: "mod+z" },
+  shortcuts.Command { id: Shortcut.redo, label: "Redo", keys: "mod+shift+z" },
+]
+
+fn run(shortcut: Shortcut) {
+  match shortcut {
+    :undo => bench.step_back()
+    :redo => bench.step_forward()
+  }
+}
 
 view Page() {
-  <div class="page">
+  var listener = shortcuts.Listener()
+
+  <div
+    class="page"
+    on.keydown={if @listener.press(event, commands) is some(shortcut) { run(shortcut) }}
+  >
     <Patterns/>
     <header>
       <hgroup>
@@ -13,9 +36,15 @@ view Page() {
           "A style catches on, has its day, and fades. Put the pits in order, and each column becomes a spindle."
         </p>
       </hgroup>
+      <div class="row"><UndoButtons/></div>
     </header>
     <main>
-      <section class="work" aria-label={bench.study.title}><Cabinet/></section>
+      <section class="work" aria-label={bench.study.title}>
+        <Toolbar/>
+        <Cabinet/>
+      </section>
+      <aside><FitPanel/></aside>
     </main>
+    <tooltips.Tooltips/>
   </div>
 }

@@ -1,7 +1,55 @@
-// The page's state: the dig that's on the workbench.
-import ./samples { Sample }
+// The page's state: the dig that's on the workbench, and what has been done to it.
+import extra/undo
+import ./rules/dig { Dig }
+import ./samples { Sample, Study }
 
-pub var study = Sample.heron_fen.study()
+const day_book_length = 40
 
+// Something that was done, and the fit that it left.
+pub data Entry { what: Text, score: Int }
+
+// All that Undo takes back.
+data Work { study: Study, day_book: List<Entry> }
+
+fn Work.new(take study: Study) -> Work {
+  Work { day_book: [Entry { what: "Opened {study.title}", score: study.dig.score() }], study }
+}
+
+var work = Work(Sample.heron_fen.study())
+var history = undo.History<Work>.new(max_steps: 200)
+pub var is_sorting = false
+
+pub live study = @work.study
+pub live day_book = @work.day_book
 pub live dig = @study.dig
 pub live shelved = @dig.shelved()
+pub live order = @shelved.map(pit => pit.id)
+pub live can_undo = @history.can_undo()
+pub live can_redo = @history.can_redo()
+
+pub fn set_sorting(is_on: Bool) { @is_sorting = is_on }
+
+// Puts a changed dig on the bench, as one step that can be undone.
+pub fn record(take changed: Dig, what: Str) {
+  if changed == @dig { return }
+  @history.record(@work)
+  @work.study.dig = changed
+  @work.day_book.push(Entry { what, score: changed.score() })
+  if @work.day_book.size > day_book_length { _ = @work.day_book.remove(0) }
+}
+
+// A change of the student's own pauses the sorting, so that she sees what it did.
+pub fn change(take changed: Dig, what: Str) {
+  @is_sorting = false
+  record(changed, what)
+}
+
+pub fn step_back() {
+  @is_sorting = false
+  @history.undo(edit @work)
+}
+
+pub fn step_forward() {
+  @is_sorting = false
+  @history.redo(edit @work)
+}

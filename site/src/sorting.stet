@@ -1,0 +1,45 @@
+// The ways in which the shelves get reordered.
+import random
+import ./bench
+import ./rules/search { Change }
+
+// This leaves time for a shelf to slide to its new place.
+const pause = 850ms
+
+live proposal = search.propose(bench.dig)
+pub live is_settled = @proposal is none
+
+task keep_sorting {
+  run while bench.is_sorting
+
+  while make_one_move() { await sleep(pause) }
+  bench.set_sorting(false)
+}
+
+// Returns false if there's no move to keep.
+pub fn make_one_move() -> ignorable Bool {
+  next = @proposal else return false
+  var dig = bench.dig
+  if not dig.improve(next.order) { return false }
+  bench.record(dig, describe(next.change))
+  true
+}
+
+fn describe(change: Change) -> Text {
+  match change {
+    :lifted(id) => "Moved {bench.dig.name_of(id)}"
+    :shifted(count) => "Moved a run of {count} pits"
+    :turned(count) => "Turned over a run of {count} pits"
+    :rebuilt => "Restacked from a fresh start"
+  }
+}
+
+pub fn jumble() {
+  var rng = random.new(Random.bytes(8).load_le64(0)), order = copy bench.order
+  rng.shuffle(edit order)
+  bench.change(bench.dig.arranged(order), "You jumbled the shelves")
+}
+
+pub fn turn_over() {
+  bench.change(bench.dig.arranged(bench.order.reversed()), "You turned the stack over")
+}

@@ -1,0 +1,60 @@
+// The fits here were worked out separately, from the sample's counts.
+import test_tabs { css, open_tab, wait }
+import ./helpers { score, shelves, sort_fully }
+
+with test_tabs
+
+test "each move raises the fit, until the shelves settle" {
+  tab = open_tab("/")
+  expect score(tab) == "45.3%"
+  while not tab.is_disabled("One move") {
+    before = score(tab)
+    tab.click("One move")
+    expect score(tab) > before
+  }
+
+  expect score(tab) == "94.1%"
+  expect tab.is_visible("Settled. The search finds no better order.")
+}
+
+test "sorting goes a move at a time, and can be paused" {
+  tab = open_tab("/")
+  tab.click("Sort the shelves")
+  wait(1s)
+  tab.click("Pause")
+  paused = shelves(tab)
+  expect tab.texts(css(".day-book li"))
+    == ["Moved Sheepfold 57.9%", "Moved Threshold 52.3%", "Opened Heron Fen 45.3%"]
+  expect tab.attribute(css(".trend polyline"), "points") == "0.0,27.4 15.0,23.9 30.0,21.1"
+  wait(10s)
+  expect shelves(tab) == paused
+  sort_fully(tab)
+  expect shelves(tab) != paused
+}
+
+test "a stack that's turned over fits just as well" {
+  tab = open_tab("/")
+  (order, fit) = (shelves(tab), score(tab))
+  tab.click("Turn over")
+  expect shelves(tab) == order.reversed() and score(tab) == fit
+}
+
+test "a jumble or an undo stops the sorting, and can be taken back" {
+  tab = open_tab("/")
+  first = shelves(tab)
+  tab.click("Sort the shelves")
+  tab.click("Undo")
+  wait(5s)
+  expect shelves(tab) == first and tab.is_disabled("Undo")
+
+  tab.click("Sort the shelves")
+  moved = shelves(tab)
+  tab.click("Jumble")
+  jumbled = shelves(tab)
+  wait(5s)
+  expect shelves(tab) == jumbled and jumbled != moved and jumbled.sorted() == first.sorted()
+  tab.press("ctrl+z")
+  expect shelves(tab) == moved
+  tab.click("Redo")
+  expect shelves(tab) == jumbled
+}
