@@ -1,4 +1,5 @@
 import test_tabs { css, open_tab }
+import ./helpers { sort_fully }
 
 with test_tabs
 
@@ -6,4 +7,33 @@ test "the page opens on a jumbled sample" {
   tab = open_tab("/")
   expect tab.count(css(".shelf")) == 13 and tab.count(css(".spindles path")) == 7
   expect tab.texts(css(".style"))[..2] == ["Cord-marked", "Punctate"]
+}
+
+test "a pit's counts and sherds are drawn to scale, and stay the same wherever it goes" {
+  tab = open_tab("/")
+  finds = `.finds[aria-label="151 Cord-marked, 18 Punctate"]`
+  before = tab.bounding_boxes(css("{finds} .strip")).map(strip => (strip.x, strip.width))
+  expect (before[0].1 / before[1].1).to_fixed(2) == "8.39"
+  sort_fully(tab)
+  expect tab.bounding_boxes(css("{finds} .strip")).map(strip => (strip.x, strip.width)) == before
+  expect tab.texts(css("{finds} .count")) == ["151", "18"]
+  expect tab.texts(css(".shelf:has({finds}) .name")) == ["Alder Carr"]
+}
+
+test "each spindle is under its own pot, and as wide as its style's widest row" {
+  tab = open_tab("/")
+  tab.set_reduced_motion(true)
+  tab.reload()
+  pots = tab.bounding_boxes(css(".style .pot"))
+  strips = tab.bounding_boxes(css(".strip"))
+  for at, spindle in tab.bounding_boxes(css(".spindles path")) {
+    center = pots[at].x + pots[at].width / 2.0
+    var widest = 0.0
+    for strip in strips {
+      if (strip.x + strip.width / 2.0 - center).abs() < 1.0 { widest = max(widest, strip.width) }
+    }
+
+    expect (spindle.x + spindle.width / 2.0 - center).abs() < 1.0
+    expect (spindle.width - widest).abs() < 1.0
+  }
 }

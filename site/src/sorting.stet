@@ -1,6 +1,8 @@
 // The ways in which the shelves get reordered.
 import random
+import extra/sortable
 import ./bench
+import ./rules/finds { PitId }
 import ./rules/search { Change }
 
 // This leaves time for a shelf to slide to its new place.
@@ -42,4 +44,10 @@ pub fn jumble() {
 
 pub fn turn_over() {
   bench.change(bench.dig.arranged(bench.order.reversed()), "You turned the stack over")
+}
+
+pub fn move_by_hand(move: sortable.Move<PitId>) {
+  var order = copy bench.order
+  move.apply(edit order, id => id)
+  bench.change(bench.dig.arranged(order), "You moved {bench.dig.name_of(move.id)}")
 }

@@ -58,3 +58,36 @@ test "a jumble or an undo stops the sorting, and can be taken back" {
   tab.click("Redo")
   expect shelves(tab) == jumbled
 }
+
+test "a pit can be moved by the pointer or by the keys" {
+  tab = open_tab("/")
+  tab.drag("Move Kiln", "Move Threshold")
+  expect shelves(tab)[..3] == ["Old Ford", "Threshold", "Kiln"]
+  wait(1s)
+  tab.press_in("Move Old Ford", "space")
+  tab.press("down")
+  tab.press("space")
+  expect shelves(tab)[..3] == ["Threshold", "Old Ford", "Kiln"]
+}
+
+test "lifting a pit pauses the sorting, and Escape puts it back" {
+  tab = open_tab("/")
+  tab.click("Sort the shelves")
+  before = shelves(tab)
+  tab.press_in("Move Kiln", "space")
+  tab.press("down")
+  wait(3s)
+  tab.press("escape")
+  expect shelves(tab) == before and tab.is_visible("Sort the shelves")
+}
+
+test "during a drag, the spindles show what the drop will do" {
+  tab = open_tab("/")
+  spindle = css(".spindles path:first-child")
+  before = tab.attribute(spindle, "d")
+  tab.press_in("Move Kiln", "space")
+  tab.press("down")
+  during = tab.attribute(spindle, "d")
+  tab.press("space")
+  expect during != before and tab.attribute(spindle, "d") == during
+}

@@ -1,14 +1,32 @@
 // The shelves. Each holds one pit, and each style has a column that runs down through them all.
 import browser
+import extra/sortable
 import ../bench
 import ../drawing/chart { Chart, shelf_height }
-import ../rules/finds { Pit, column }
+import ../rules/finds { Pit, PitId, column }
+import ../sorting
 import ./pottery { Pot, clay }
 import ./shelf { Shelf }
 
 pub view Cabinet() {
   var width = 700.0
   live layout = Chart(bench.shelved, bench.dig.styles.size, @width)
+  live board = sortable.board(
+    [bench.shelved],
+    pit => pit.id,
+    pit => pit.name,
+    on.move: sorting.move_by_hand(value),
+  )
+
+  // These follow a drag, so the spindles show what a drop would do.
+  live shown = after_move(bench.shelved, @board.planned)
+  live is_dragging = @board.holding is not none
+
+  task pause_for_drag {
+    run while @is_dragging
+
+    bench.set_sorting(false)
+  }
 
   fn measure(element: HTMLElement) {
     ResizeObserver(_ => @width = element.get_bounding_client_rect().width).observe(element)
@@ -24,10 +42,20 @@ pub view Cabinet() {
       }
     </div>
     <div class="shelves">
-      <Spindles pits={bench.shelved} layout={@layout}/>
-      for pit in bench.shelved { <Shelf pit={pit} layout={@layout}/> }
+      <Spindles pits={@shown} layout={@layout}/>
+      <sortable.Column board={@board} index={0} label="Pits, from the top shelf down">
+        view row(pit) {
+          place = @shown.find_where(other => other.id == pit.id) else return
+          <Shelf pit={pit} place={place} layout={@layout} is_dragging={@is_dragging}/>
+        }
+      </sortable.Column>
     </div>
   </div>
+}
+
+fn after_move(take pits: List<Pit>, planned: sortable.Move<PitId>?) -> List<Pit> {
+  if planned is some(move) { move.apply(edit pits, pit => pit.id) }
+  pits
 }
 
 view Spindles(pits: [Pit], layout: Chart) {

@@ -1,5 +1,6 @@
 .shelf {
   position: relative;
+  flex: 1;
   height: var(--shelf-height);
   background: linear-gradient(#8a5d38, #553519) bottom / 100% 5px no-repeat;
 }

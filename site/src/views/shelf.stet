@@ -3,15 +3,17 @@ import ../bench
 import ../drawing/chart { Chart, shelf_height }
 import ../rules/finds { Pit, Style, Ware }
 import ./pottery { Sherds }
+import ./sliding { Sliding }
 
 // This is the height of the plank in shelf.css.
 const plank = 5
 
-pub view Shelf(pit: Pit, layout: Chart) {
-  <div class="shelf">
+pub view Shelf(pit: Pit, place: Int, layout: Chart, is_dragging: Bool) {
+  // During a drag, the sortable list slides the shelves itself.
+  <Sliding class="shelf" place={place} is_enabled={not is_dragging}>
     <span class="tag"><span class="name">{pit.name}</span></span>
     <Finds pit={pit} layout={layout}/>
-  </div>
+  </Sliding>
 }
 
 view Finds(pit: Pit, layout: Chart) {
