@@ -4,7 +4,7 @@ header { display: flex; flex-wrap: wrap; align-items: center; justify-content: s
 h1 { font-size: 2rem; line-height: 1.1 }
 hgroup p { margin-top: 2px; color: var(--muted-foreground) }
 
-main { display: grid; grid-template-columns: minmax(0, 1fr) 330px; align-items: start; gap: 24px }
+main { display: grid; grid-template-columns: minmax(0, 1fr) 350px; align-items: start; gap: 24px }
 .work { display: grid; grid-template-columns: minmax(0, 1fr); gap: 10px }
 aside { display: grid; grid-template-columns: repeat(auto-fit, minmax(min(100%, 300px), 1fr)); align-items: start; gap: 12px }
 

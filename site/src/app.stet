@@ -1,9 +1,11 @@
 // Orders undated pits by their pottery, so that each style rises and fades just once.
 import widgets/shortcuts
+import widgets/toasts
 import widgets/tooltips
 import ./bench
 import ./views/cabinet { Cabinet }
 import ./views/fit_panel { FitPanel }
+import ./views/pin_panel { PinPanel }
 import ./views/pottery { Patterns }
 import ./views/toolbar { Toolbar, UndoButtons }
 
@@ -43,8 +45,9 @@ view Page() {
         <Toolbar/>
         <Cabinet/>
       </section>
-      <aside><FitPanel/></aside>
+      <aside><FitPanel/><PinPanel/></aside>
     </main>
+    <toasts.ToastList/>
     <tooltips.Tooltips/>
   </div>
 }

@@ -9,3 +9,9 @@ pub fn sort_fully(tab: BrowserTab) {
   wait(2m)
   expect tab.is_disabled("Sort the shelves")
 }
+
+pub fn pin_pair(tab: BrowserTab, earlier: Str, later: Str) {
+  tab.type("Earlier", earlier)
+  tab.type("Later", later)
+  tab.click("Pin")
+}

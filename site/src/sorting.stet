@@ -1,6 +1,7 @@
 // The ways in which the shelves get reordered.
 import random
 import extra/sortable
+import widgets/toasts
 import ./bench
 import ./rules/finds { PitId }
 import ./rules/search { Change }
@@ -49,5 +50,11 @@ pub fn turn_over() {
 pub fn move_by_hand(move: sortable.Move<PitId>) {
   var order = copy bench.order
   move.apply(edit order, id => id)
+  if bench.dig.pin_against(order) is some(pin) {
+    (earlier, later) = (bench.dig.name_of(pin.earlier), bench.dig.name_of(pin.later))
+    toasts.show("{earlier} is pinned before {later}, so it has to stay below it.", kind: :warning)
+    return
+  }
+
   bench.change(bench.dig.arranged(order), "You moved {bench.dig.name_of(move.id)}")
 }

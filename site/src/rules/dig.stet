@@ -45,6 +45,16 @@ pub fn Dig.shelf_pins(self) -> List<Pin> {
   remaining
 }
 
+// A pin that this order of the shelves would break.
+pub fn Dig.pin_against(self, order: [PitId]) -> Pin? {
+  for pin in @shelf_pins() {
+    (some(earlier), some(later)) = (order.find(pin.earlier), order.find(pin.later)) else continue
+    if earlier < later { return pin }
+  }
+
+  none
+}
+
 // Whether the bottom of the shelves may be called the older end.
 pub fn Dig.is_dated(self) -> Bool {
   claim if @pins.is_empty() { not result }

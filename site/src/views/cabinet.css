@@ -2,7 +2,7 @@
   /* The columns lie between the pits' names and the margin where pins go. */
   --names: 158px;
   --margin: 44px;
-  padding-top: 12px;
+  padding-top: 4px;
   border: 7px solid #6b4529;
   border-radius: 10px;
   background: radial-gradient(120% 90% at 50% 0, #2c3a3a, #182222);
@@ -10,7 +10,9 @@
   color: #efe4cf;
 }
 
-.styles { display: flex; margin: 0 var(--margin) 6px var(--names) }
+.rail { display: flex; align-items: end; padding: 5px var(--margin) 5px 0 }
+.styles { display: flex; flex: 1; min-width: 0 }
+.key { flex: 1; align-self: center; color: #a9b0a6; font-size: 0.78rem; text-align: right }
 
 .style {
   display: flex;

@@ -5,6 +5,7 @@ import ../bench
 import ../drawing/chart { Chart, shelf_height }
 import ../rules/finds { Pit, PitId, column }
 import ../sorting
+import ./dating { EndLabel, Threads }
 import ./pottery { Pot, clay }
 import ./shelf { Shelf }
 
@@ -33,13 +34,9 @@ pub view Cabinet() {
   }
 
   <div class="cabinet dark" style.--shelf-height="{shelf_height}px">
-    <div class="styles" on.mount={measure(element)}>
-      for at, style in bench.dig.styles {
-        <div class="style" style.flex-grow={@layout.columns[at].width}>
-          <Pot ware={style.ware} size={46}/>
-          <span>{style.name}</span>
-        </div>
-      }
+    <div class="rail">
+      <EndLabel is_bottom={false}/>
+      <div class="styles" on.mount={measure(element)}><Headings layout={@layout}/></div>
     </div>
     <div class="shelves">
       <Spindles pits={@shown} layout={@layout}/>
@@ -49,6 +46,13 @@ pub view Cabinet() {
           <Shelf pit={pit} place={place} layout={@layout} is_dragging={@is_dragging}/>
         }
       </sortable.Column>
+      <Threads order={@shown.map(pit => pit.id)}/>
+    </div>
+    <div class="rail">
+      <EndLabel is_bottom={true}/>
+      <p class="key">
+        "Widths are shares of a pit, and numbers are sherds. Drag a shelf to move it."
+      </p>
     </div>
   </div>
 }
@@ -56,6 +60,15 @@ pub view Cabinet() {
 fn after_move(take pits: List<Pit>, planned: sortable.Move<PitId>?) -> List<Pit> {
   if planned is some(move) { move.apply(edit pits, pit => pit.id) }
   pits
+}
+
+view Headings(layout: Chart) {
+  for at, style in bench.dig.styles {
+    <div class="style" style.flex-grow={layout.columns[at].width}>
+      <Pot ware={style.ware} size={52}/>
+      <span>{style.name}</span>
+    </div>
+  }
 }
 
 view Spindles(pits: [Pit], layout: Chart) {
