@@ -21,4 +21,5 @@ html, body { background: light-dark(#f3ead8, #191512) }
   background: var(--paper);
 }
 
+h2, h3 { font-family: var(--font-heading) }
 .panel h2 { font-size: 1.15rem }

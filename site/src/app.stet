@@ -3,8 +3,11 @@ import widgets/shortcuts
 import widgets/toasts
 import widgets/tooltips
 import ./bench
+import ./inspection
 import ./views/cabinet { Cabinet }
+import ./views/closer_look { CloserLook }
 import ./views/fit_panel { FitPanel }
+import ./views/loose_panel { LoosePanel }
 import ./views/pin_panel { PinPanel }
 import ./views/pottery { Patterns }
 import ./views/toolbar { Toolbar, UndoButtons }
@@ -45,8 +48,11 @@ view Page() {
         <Toolbar/>
         <Cabinet/>
       </section>
-      <aside><FitPanel/><PinPanel/></aside>
+      <aside><FitPanel/><LoosePanel/><PinPanel/></aside>
     </main>
+    if inspection.inspected is some(id) and bench.dig.pit(id) is some(pit) {
+      <CloserLook pit={pit}/>
+    }
     <toasts.ToastList/>
     <tooltips.Tooltips/>
   </div>

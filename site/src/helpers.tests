@@ -6,7 +6,7 @@ pub fn score(tab: BrowserTab) -> Text { tab.texts(css(".score")).join("") }
 
 pub fn sort_fully(tab: BrowserTab) {
   tab.click("Sort the shelves")
-  wait(2m)
+  wait(30s)
   expect tab.is_disabled("Sort the shelves")
 }
 

@@ -31,7 +31,7 @@
 .shelves :global(.sortable) { gap: 0; min-height: 0; margin: 0; padding: 0 }
 .shelves :global(.sortable-row) { gap: 0; padding: 0; border: 0; border-radius: 0; background: none }
 .shelves :global(.sortable-row.lifted) { background: #34464599; box-shadow: 0 8px 20px #000a }
-.shelves :global(.sortable-handle) { z-index: 1; width: 32px; min-width: 0; margin: 0 -32px 0 0 }
+.shelves :global(.sortable-handle) { z-index: 2; width: 32px; min-width: 0; margin: 0 -32px 0 0 }
 
 .spindles {
   position: absolute;

@@ -1,4 +1,5 @@
 form { display: grid; grid-template-columns: minmax(0, 1fr) minmax(0, 1fr) auto; align-items: end; gap: 6px }
+form button { align-self: end }
 select { width: 100%; min-width: 0; text-overflow: ellipsis }
 
 .pins { margin: 0; padding: 0 }

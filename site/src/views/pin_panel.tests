@@ -15,6 +15,7 @@ test "neither end is called older until there's a pin, or once it's gone" {
 }
 
 test "one pin decides which way up the sequence goes, before the sorting or after it" {
+  set_time_limit(120s)
   (earlier, later, oldest) = each(("Kiln", "Well", "Alder Carr"), ("Well", "Kiln", "Causeway"))
   is_pinned_first = each(true, false)
   tab = open_tab("/")

@@ -1,6 +1,6 @@
 // How each ware looks, as a whole pot and in pieces.
 import ../drawing/sherds
-import ../rules/finds { Ware }
+import ../rules/finds { PitId, Ware }
 
 pub table clay(ware: Ware) -> Literal {
   :corded  => "#c99a6b"
@@ -85,7 +85,9 @@ pub view Pot(ware: Ware, size: Int) {
 
 // A row of fragments on a strip of exactly this width. It stands at the origin of the drawing it's
 // in.
-pub view Sherds(ware: Ware, width: F64, seed: i128) {
+pub view Sherds(pit: PitId, ware: Ware, width: F64) {
+  seed = i128(pit) * Ware.all.size + Int(ware)
+
   for at, sherd in sherds.row(width, seed) key at {
     <path
       class="sherd"

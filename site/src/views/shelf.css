@@ -1,8 +1,29 @@
-.shelf {
+.shelf { flex: 1 }
+
+.plank {
   position: relative;
-  flex: 1;
   height: var(--shelf-height);
   background: linear-gradient(#8a5d38, #553519) bottom / 100% 5px no-repeat;
+}
+
+.loose {
+  z-index: 1;
+  translate: 12px 1px;
+  rotate: 0.55deg;
+  background-color: #f2b13a29;
+  box-shadow: 0 6px 10px #0009;
+}
+
+.loose .tag { background: #f7c558 }
+
+/* The shaking waits for the last slide to end. */
+@media (prefers-reduced-motion: no-preference) {
+  .loose { transition: all 0.5s 1.1s; animation: shake 0.13s 0.65s 7 }
+}
+
+@keyframes shake {
+  25% { transform: translateX(-5px) rotate(-0.25deg) }
+  75% { transform: translateX(5px) rotate(0.25deg) }
 }
 
 .tag {
@@ -12,6 +33,7 @@
   display: flex;
   align-items: center;
   gap: 4px;
+  width: auto;
   max-width: calc(var(--names) - 34px);
   min-height: 26px;
   padding: 0 8px;
@@ -22,6 +44,7 @@
   font: 0.92rem/1.1 var(--font-heading);
 }
 
+.tag:hover { background: #fff6df }
 .name { padding-block: 2px; overflow: hidden; text-overflow: ellipsis; white-space: nowrap }
 
 .finds {

@@ -1,7 +1,9 @@
 // One pit's shelf.
+import icons { Icon }
 import ../bench
 import ../drawing/chart { Chart, shelf_height }
-import ../rules/finds { Pit, Style, Ware }
+import ../inspection
+import ../rules/finds { Pit, Style }
 import ./pottery { Sherds }
 import ./sliding { Sliding }
 
@@ -9,10 +11,21 @@ import ./sliding { Sliding }
 const plank = 5
 
 pub view Shelf(pit: Pit, place: Int, layout: Chart, is_dragging: Bool) {
+  live is_loose = inspection.loose.any(misfit => misfit.id == pit.id)
+
   // During a drag, the sortable list slides the shelves itself.
   <Sliding class="shelf" place={place} is_enabled={not is_dragging}>
-    <span class="tag"><span class="name">{pit.name}</span></span>
-    <Finds pit={pit} layout={layout}/>
+    <div class="plank" class.loose={@is_loose and not is_dragging}>
+      <button
+        class="plain tag"
+        aria-label="Look at {pit.name}"
+        on.click={inspection.look_at(pit.id)}
+      >
+        <span class="name">{pit.name}</span>
+        if @is_loose { <Icon class="wide-only" name={icons.search}/> }
+      </button>
+      <Finds pit={pit} layout={layout}/>
+    </div>
   </Sliding>
 }
 
@@ -22,11 +35,7 @@ view Finds(pit: Pit, layout: Chart) {
       if pit.counts[at] == 0 { continue }
       width = layout.width_of(pit.share(at))
       <g transform="translate({layout.columns[at].center} {shelf_height - plank})">
-        <Sherds
-          ware={style.ware}
-          width={width}
-          seed={i128(pit.id) * Ware.all.size + Int(style.ware)}
-        />
+        <Sherds pit={pit.id} ware={style.ware} width={width}/>
         <text class="count" x={width / 2.0 + 4.0} y="-3">{pit.counts[at]}</text>
       </g>
     }

@@ -1,0 +1,29 @@
+// Which pits have shaken loose, and which one is being looked at.
+import ./bench
+import ./rules/finds { PitId }
+import ./rules/misfits { Misfit }
+import ./sorting
+
+pub var inspected: PitId? = none
+
+// In a jumble every pit fits badly, so none comes loose until the sorting has done what it can.
+pub live loose: List<Misfit> = if sorting.is_settled {
+  misfits.find(bench.shelved, bench.dig.styles.size)
+} else {
+  []
+}
+
+pub fn look_at(id: PitId) {
+  bench.set_sorting(false)
+  @inspected = id
+}
+
+pub fn look_away() { @inspected = none }
+
+pub fn set_aside(id: PitId, is_aside: Bool) {
+  var dig = bench.dig
+  dig.set_aside(id, is_aside)
+  name = dig.name_of(id)
+  bench.change(dig, if is_aside { "You set {name} aside" } else { "You put {name} back" })
+  look_away()
+}

@@ -1,0 +1,44 @@
+import test_tabs { css, open_tab, wait }
+import ./helpers { pin_pair, score, shelves, sort_fully }
+
+with test_tabs
+
+test "the mixed pit shakes loose once the shelves settle, and a closer look says why" {
+  tab = open_tab("/")
+  expect tab.count(css(".loose")) == 0
+  pin_pair(tab, "Kiln", "Well")
+  sort_fully(tab)
+  expect tab.texts(css(".loose .name")) == ["Badger Sett"]
+  expect tab.texts(css(".misfit p")) == ["Badger Sett spoils the Cord-marked spindle"]
+
+  tab.click("Look at why Badger Sett is loose")
+  expect tab.texts(css("dialog h2")) == ["Badger Sett 176 sherds"]
+  expect tab.has_text(
+    css(".finding"),
+    "Cord-marked makes up 23% of this pit, against 0% in Well and 0% in Long Ditch.",
+  )
+  expect tab.texts(css("dialog tbody tr:nth-child(3) > *")) == ["Zigzag", "15", "2%", "9%", "26%"]
+}
+
+test "a pit that's set aside leaves the fit, and can be put back" {
+  tab = open_tab("/")
+  sort_fully(tab)
+  before = shelves(tab)
+  tab.click("Look at Badger Sett")
+  tab.click("Set it aside")
+  expect shelves(tab) == before.filter(name => name != "Badger Sett") and score(tab) == "100.0%"
+  expect tab.is_visible("Every pit on the shelves sits snugly.")
+  tab.click("Put back Badger Sett")
+  expect shelves(tab) == before and score(tab) == "94.1%"
+}
+
+test "a closer look pauses the sorting, and the top pit has nothing above it" {
+  tab = open_tab("/")
+  tab.click("Sort the shelves")
+  before = shelves(tab)
+  tab.click("Look at Kiln")
+  expect tab.texts(css("dialog thead th")) == ["Style", "Sherds", "Here", "Below"]
+  wait(5s)
+  tab.press("escape")
+  expect shelves(tab) == before and tab.count(css("dialog")) == 0
+}
