@@ -1,6 +1,6 @@
 // A table of finds, in its current order, with the student's pins. Only this file can change one.
 import json { Json }
-import ./finds { Pit, PitId, Style }
+import ./finds { Pit, PitId, Style, Ware, max_pits }
 import ./fit
 import ./pins { Pin, bypass, honor, respects }
 
@@ -12,6 +12,8 @@ pub type Dig {
 }
   claim respects(@pits, @pins)
   claim every pit in @pits { pit.counts.size == @styles.size }
+  // allow(slow-guard): A dig has a few dozen pits, and is only read from this browser.
+  claim every pin in @pins { has_pit(@pits, pin.earlier) and has_pit(@pits, pin.later) }
 
 pub Dig is Json
 
@@ -20,6 +22,8 @@ pub fn Dig.new(take styles: List<Style>, take pits: List<Pit>) -> Dig {
 
   Dig { styles, pits }
 }
+
+fn has_pit(pits: [Pit], id: PitId) -> Bool { pits.any(pit => pit.id == id) }
 
 pub fn Dig.pit(self, id: PitId) -> Pit? { @pits.first_where(pit => pit.id == id) }
 
@@ -88,13 +92,15 @@ pub fn Dig.improve(edit self, order: [PitId]) -> Bool {
   true
 }
 
-// Adds a pin, and moves the pits to suit it. Returns false if it contradicts the other pins.
+// Adds a pin, and moves the pits to suit it. Returns false if it contradicts the other pins, or
+// names a pit that isn't there.
 pub fn Dig.pin(edit self, pin: Pin) -> Bool {
   claim has_same_finds(self, old self)
   claim if result { @pins.has(pin) } else { identical(self, old self) }
   claim every other in old @pins { @pins.has(other) }
 
   if @pins.has(pin) { return true }
+  if not has_pit(@pits, pin.earlier) or not has_pit(@pits, pin.later) { return false }
   wanted = @pins + [pin]
 
   // Turning the whole stack over costs nothing in fit, so that's better than moving a few pits.
@@ -118,4 +124,58 @@ pub fn Dig.set_aside(edit self, id: PitId, is_aside: Bool) {
 
   at = @pits.find_where(pit => pit.id == id) else return
   @pits[at].is_aside = is_aside
+}
+
+// The rest of this file is for entering counts.
+
+// Gives the pit that has this one's id its name and counts.
+pub fn Dig.correct(edit self, pit: Pit) {
+  require pit.counts.size == @styles.size
+
+  at = @pits.find_where(other => other.id == pit.id) else return
+  @pits[at] = pit
+}
+
+pub fn Dig.has_room_for_pit(self) -> Bool { @pits.size < max_pits }
+
+pub fn Dig.add_pit(edit self) {
+  if not @has_room_for_pit() { return }
+  var id = 0
+  while has_pit(@pits, id) { id += 1 }
+  name = unused_name("Pit", @pits.map(pit => pit.name))
+  @pits.push(Pit { id, name, counts: List.filled(@styles.size, 0) })
+}
+
+// Its pins go with it.
+pub fn Dig.remove_pit(edit self, id: PitId) {
+  at = @pits.find_where(pit => pit.id == id) else return
+  _ = @pits.remove(at)
+  @pins.retain(pin => not pin.touches(id))
+}
+
+pub fn Dig.spare_ware(self) -> Ware? {
+  Ware.all.first_where(ware => not @styles.any(style => style.ware == ware))
+}
+
+pub fn Dig.add_style(edit self) {
+  ware = @spare_ware() else return
+  @styles.push(Style { ware, name: unused_name("Style", @styles.map(style => style.name)) })
+  for edit pit in @pits { pit.counts.push(0) }
+}
+
+pub fn Dig.rename_style(edit self, ware: Ware, name: Str) {
+  at = @styles.find_where(style => style.ware == ware) else return
+  @styles[at].name = name
+}
+
+pub fn Dig.remove_style(edit self, ware: Ware) {
+  at = @styles.find_where(style => style.ware == ware) else return
+  _ = @styles.remove(at)
+  for edit pit in @pits { _ = pit.counts.remove(at) }
+}
+
+fn unused_name(noun: Str, taken: [Text]) -> Text {
+  var number = taken.size + 1
+  while taken.any(name => name.equals_no_case_ascii("{noun} {number}")) { number += 1 }
+  "{noun} {number}"
 }

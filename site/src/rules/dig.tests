@@ -47,3 +47,21 @@ test "saved text that breaks a pin isn't read" {
   expect json.try_decode<Dig>(saved.replace(`"earlier":2,"later":0`, `"earlier":0,"later":2`))
     is none
 }
+
+test "a new pit doesn't inherit the pins or the name of another" {
+  var dig = three_pits()
+  expect dig.pin(Pin { earlier: 2, later: 0 })
+  dig.add_pit()
+  dig.remove_pit(0)
+  dig.add_pit()
+  expect dig.pins.is_empty() and shelf_ids(dig) == [1, 2]
+  expect dig.pits.map(pit => pit.name) == ["Pit 1", "Pit 2", "Pit 4", "Pit 5"]
+}
+
+test "counts stay with their styles as others come and go" {
+  var dig = three_pits()
+  dig.add_style()
+  dig.remove_style(:corded)
+  expect dig.styles.map(style => style.name) == ["Punctate", "Style 3"]
+  expect dig.pits.map(pit => pit.counts) == [[1, 0], [8, 0], [5, 0]]
+}
