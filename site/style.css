@@ -6,6 +6,7 @@
   --radius: 6px;
   --font-heading: "Iowan Old Style", "Palatino Linotype", Palatino, Georgia, "Liberation Serif", serif;
   --paper: light-dark(#fdf9ef, #27211b);
+  --background: var(--paper);
   --thread: #ff7a66;
 }
 
@@ -22,4 +23,4 @@ html, body { background: light-dark(#f3ead8, #191512) }
 }
 
 h2, h3 { font-family: var(--font-heading) }
-.panel h2 { font-size: 1.15rem }
+.panel h2 { margin: 0; font-size: 1.15rem }

@@ -5,7 +5,6 @@ h1 { font-size: 2rem; line-height: 1.1 }
 hgroup p { margin-top: 2px; color: var(--muted-foreground) }
 
 main { display: grid; grid-template-columns: minmax(0, 1fr) 350px; align-items: start; gap: 24px }
-.work { display: grid; grid-template-columns: minmax(0, 1fr); gap: 10px }
 aside { display: grid; grid-template-columns: repeat(auto-fit, minmax(min(100%, 300px), 1fr)); align-items: start; gap: 12px }
 
 @media (max-width: 1080px) {

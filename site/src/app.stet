@@ -4,13 +4,13 @@ import widgets/toasts
 import widgets/tooltips
 import ./bench
 import ./inspection
-import ./views/cabinet { Cabinet }
 import ./views/closer_look { CloserLook }
 import ./views/fit_panel { FitPanel }
 import ./views/loose_panel { LoosePanel }
 import ./views/pin_panel { PinPanel }
 import ./views/pottery { Patterns }
-import ./views/toolbar { Toolbar, UndoButtons }
+import ./views/toolbar { UndoButtons }
+import ./views/workspace { Workspace }
 
 type Shortcut = undo | redo
 
@@ -44,10 +44,7 @@ view Page() {
       <div class="row"><UndoButtons/></div>
     </header>
     <main>
-      <section class="work" aria-label={bench.study.title}>
-        <Toolbar/>
-        <Cabinet/>
-      </section>
+      <Workspace/>
       <aside><FitPanel/><LoosePanel/><PinPanel/></aside>
     </main>
     if inspection.inspected is some(id) and bench.dig.pit(id) is some(pit) {

@@ -15,3 +15,14 @@ pub fn pin_pair(tab: BrowserTab, earlier: Str, later: Str) {
   tab.type("Later", later)
   tab.click("Pin")
 }
+
+// Rows and columns count from 1, and the first column has the pits' names.
+pub fn cell(row: Int, column: Int) -> Text {
+  css("tbody tr[aria-rowindex='{row + 1}'] > :nth-child({column})")
+}
+
+pub fn type_in_cell(tab: BrowserTab, row: Int, column: Int, text: Str) {
+  tab.double_click(cell(row, column))
+  tab.type(css("tbody input"), text)
+  tab.press("enter")
+}

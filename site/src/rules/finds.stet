@@ -52,11 +52,12 @@ pub fn Pit.share(self, style: Int) -> Share {
 // One style's share of each pit.
 pub fn column(pits: [Pit], style: Int) -> List<Share> { pits.map(pit => pit.share(style)) }
 
-// A name that's in the list twice, whatever its capitals.
-pub fn repeated_name(names: [Text]) -> Text? {
+// Says what's wrong if a name is blank, or is there twice, whatever its capitals.
+pub fn naming_problem(names: [Text], noun: Str) -> Text? {
   var seen = Set<Text>()
   for name in names {
-    if not seen.add(unicode.name_key(name)) { return name }
+    if name.is_blank() { return "Every {noun} needs a name." }
+    if not seen.add(unicode.name_key(name)) { return "Two {noun}s can't both be called {name}." }
   }
 
   none

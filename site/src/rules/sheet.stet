@@ -3,7 +3,7 @@
 import csv
 import unicode
 import ./dig { Dig }
-import ./finds { Count, Pit, PitId, Style, Ware, max_pits, repeated_name }
+import ./finds { Count, Pit, PitId, Style, Ware, max_pits, naming_problem }
 
 pub data Unreadable { why: Text }
 
@@ -38,10 +38,7 @@ fn tidy(row: [Text]) -> List<Text> {
 }
 
 fn check_names(names: [Text], noun: Str) {
-  if names.has("") { fail Unreadable { why: "Every {noun} needs a name." } }
-  if repeated_name(names) is some(name) {
-    fail Unreadable { why: "Two {noun}s are called {name}." }
-  }
+  if naming_problem(names, noun) is some(why) { fail Unreadable { why } }
 }
 
 // A style that's named after a ware is drawn as that ware, and the others take what's left.

@@ -17,8 +17,8 @@ test "cells pasted from a spreadsheet are read, and blanks are zero" {
 
 test "a mistake gets a sentence that says what's wrong" {
   expect complaint(each("", "Pit,A,B", "Pit\nWell")).starts_with("A table needs a row")
-  expect complaint("Pit,A,a\nWell,1,2") == "Two styles are called a."
-  expect complaint("Pit,A\nWell,1\nWell,2") == "Two pits are called Well."
+  expect complaint("Pit,A,a\nWell,1,2") == "Two styles can't both be called a."
+  expect complaint("Pit,A\nWell,1\nWell,2") == "Two pits can't both be called Well."
   expect complaint("Pit,A\n,1") == "Every pit needs a name."
   expect complaint("Pit,A\nWell,1,2") == "Well has more counts than there are styles."
   expect complaint("Pit,A\n\"Well,1") == "On line 2, a quote isn't closed."

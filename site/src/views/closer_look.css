@@ -1,4 +1,4 @@
-.closer-look { width: 44rem; max-width: calc(100vw - 20px); background: var(--paper); --background: var(--paper) }
+.closer-look { width: 44rem; max-width: calc(100vw - 20px); background: var(--paper) }
 h2 { font-size: 1.5rem; overflow-wrap: anywhere }
 h2 small { font: 0.9rem var(--font-sans) }
 .closer-look :global(td) { padding-block: 3px }

@@ -1,0 +1,84 @@
+import test_tabs { css, open_tab, wait }
+import ./helpers { cell, pin_pair, shelves, sort_fully, type_in_cell }
+
+with test_tabs
+
+test "sorting moves whole rows of the table, and changes no count" {
+  tab = open_tab("/")
+  tab.click("Counts")
+  before = tab.texts(css("tbody tr[aria-rowindex]"))
+  tab.click("Shelves")
+  sort_fully(tab)
+  tab.click("Counts")
+  after = tab.texts(css("tbody tr[aria-rowindex]"))
+  expect before.size == 13 and after != before and after.sorted() == before.sorted()
+}
+
+test "counts that are typed, cleared or pasted reach the total and the shelves" {
+  tab = open_tab("/")
+  tab.click("Counts")
+  expect tab.texts(cell(1, 9)) == ["265"]
+  type_in_cell(tab, 1, 8, "6")
+  tab.click(cell(1, 2))
+  tab.press("delete")
+  tab.click(cell(1, 3))
+  tab.paste(css("[role=grid]"), "1\t2\n3\t4")
+  expect tab.texts(cell(1, 9)) == ["28"] and tab.texts(cell(2, 9)) == ["46"]
+  tab.click("Shelves")
+  expect tab.name_of(css("li:first-child .finds"))
+    == "1 Punctate, 2 Zigzag, 19 Red-banded, 6 Blue-ringed"
+}
+
+test "what isn't a count is refused" {
+  tab = open_tab("/")
+  tab.click("Counts")
+  for mistake in ["-3", "2.5", "lots", "1000000"] {
+    type_in_cell(tab, 1, 2, mistake)
+    tab.press("escape")
+    expect tab.texts(cell(1, 2)) == ["20"] and tab.is_disabled("Undo")
+  }
+}
+
+test "a name can be changed, but not left blank or used twice" {
+  tab = open_tab("/")
+  tab.click("Counts")
+  type_in_cell(tab, 1, 1, " ")
+  expect tab.is_visible("Every pit needs a name.") and tab.texts(cell(1, 1)) == ["Kiln"]
+  tab.type("Name of Zigzag", "punctate")
+  tab.press("enter")
+  expect tab.is_visible("Two styles can't both be called punctate.")
+  expect tab.value("Name of Zigzag") == "Zigzag"
+
+  type_in_cell(tab, 1, 1, "Oven")
+  tab.type("Name of Zigzag", "Chevron")
+  tab.click("Shelves")
+  expect shelves(tab)[0] == "Oven" and tab.texts(css(".style"))[2] == "Chevron"
+}
+
+test "a new pit waits for its counts, and a removed one takes its pins along" {
+  tab = open_tab("/")
+  pin_pair(tab, "Well", "Kiln")
+  tab.click("Counts")
+  tab.click("Add a pit")
+  expect tab.texts(css(".unshelved")) == ["Pit 14 has no sherds counted yet"]
+  tab.click("Remove Kiln")
+  expect tab.count(css(".pins li")) == 0
+  tab.click("Undo")
+  expect tab.texts(css(".pins li")) == ["Well before Kiln"]
+}
+
+test "a pit can be removed by the keys" {
+  tab = open_tab("/")
+  tab.click("Counts")
+  tab.click(cell(1, 9))
+  for key in ["right", "enter", "enter"] { tab.press(key) }
+  expect tab.texts(cell(1, 1)) == ["Old Ford"]
+}
+
+test "turning to the counts stops the sorting" {
+  tab = open_tab("/")
+  tab.click("Sort the shelves")
+  tab.click("Counts")
+  wait(5s)
+  expect tab.count(css(".day-book li")) == 2
+}

@@ -1,0 +1,111 @@
+// The table in which counts are entered.
+import icons { Icon }
+import extra/data_table
+import extra/data_table/grid
+import ../bench
+import ../entry
+import ../rules/finds { Style }
+import ./count_rows { Row, field_of }
+import ./pottery { Pot }
+
+pub view Counts() {
+  <section class="panel" aria-label="Sherds in each pit">
+    <div class="row">
+      <h2>"Sherds in each pit"</h2>
+      <button
+        class="small end"
+        disabled={not bench.dig.has_room_for_pit()}
+        on.click={entry.add_pit()}
+      >
+        <Icon name={icons.plus}/>"Add a pit"
+      </button>
+    </div>
+    <p class="muted">
+      "Choose a cell and type, or double-click it. You can paste a block from a spreadsheet too."
+    </p>
+    <CountGrid/>
+  </section>
+  <section class="panel" aria-label="Styles" tabindex="-1">
+    <div class="row">
+      <h2>"Styles"</h2>
+      <button
+        class="small end"
+        disabled={bench.dig.spare_ware() is none}
+        on.click={entry.add_style()}
+      >
+        <Icon name={icons.plus}/>"Add a style"
+      </button>
+    </div>
+    <div class="style-fields">
+      for style in bench.dig.styles { <StyleField style={style}/> }
+    </div>
+  </section>
+}
+
+fn columns_for(styles: [Style]) -> List<data_table.Column> {
+  var columns: List<data_table.Column> = [
+    data_table.column("name", "Pit", sortable: false, width: 130),
+  ]
+  for style in styles {
+    columns.push(data_table.column(field_of(style), style.name, sortable: false, width: 108))
+  }
+
+  columns.push(data_table.column("total", "Total", sortable: false, width: 72, cell_class: "muted"))
+  columns.push(data_table.actions_column("Remove", width: 48))
+  columns
+}
+
+view CountGrid() {
+  live rows = bench.dig.pits.map(pit => Row(pit, bench.dig.styles))
+  live table =
+    data_table.table(@rows, row => "{row.id}", columns_for(bench.dig.styles), is_paged: false)
+  live cursor = grid.cursor(
+    @table,
+    can_edit: (_, field) => field is not "total" | "actions",
+    on.edit: entry.correct(value.map(edited => edited.after.pit(bench.dig.styles))),
+    on.open: Window.focus("remove-{value.id}"),
+  )
+
+  <grid.Grid
+    class="pin-first"
+    table={@table}
+    cursor={@cursor}
+    label="Counts of sherds"
+    empty="There are no pits yet."
+    style.max-height="70vh"
+  >
+    view cell(row, field) {
+      if field == "actions" {
+        <button
+          id="remove-{row.id}"
+          class="ghost icon small"
+          tabindex="-1"
+          aria-label="Remove {row.name}"
+          on.click={entry.remove_pit(row.id)}
+        >
+          <Icon name={icons.trash_2}/>
+        </button>
+      } else {
+        "{@table.cell_text(row, field)}"
+      }
+    }
+  </grid.Grid>
+}
+
+view StyleField(style: Style) {
+  <div class="style-field">
+    <Pot ware={style.ware} size={36}/>
+    <input
+      aria-label="Name of {style.name}"
+      value={style.name}
+      on.change={entry.rename_style(style, value)}
+    />
+    <button
+      class="ghost icon small"
+      aria-label="Remove the style {style.name}"
+      on.click={entry.remove_style(style)}
+    >
+      <Icon name={icons.trash_2}/>
+    </button>
+  </div>
+}
