@@ -7,6 +7,7 @@
   --font-heading: "Iowan Old Style", "Palatino Linotype", Palatino, Georgia, "Liberation Serif", serif;
   --paper: light-dark(#fdf9ef, #27211b);
   --background: var(--paper);
+  --edge: light-dark(#dfd0b4, #3d3329);
   --thread: #ff7a66;
 }
 
@@ -17,7 +18,7 @@ html, body { background: light-dark(#f3ead8, #191512) }
   grid-template-columns: minmax(0, 1fr);
   gap: 10px;
   padding: 14px 16px;
-  border: 1px solid light-dark(#dfd0b4, #3d3329);
+  border: 1px solid var(--edge);
   border-radius: 8px;
   background: var(--paper);
 }

@@ -1,10 +1,12 @@
 // Orders undated pits by their pottery, so that each style rises and fades just once.
+import widgets/dialog
 import widgets/shortcuts
 import widgets/toasts
 import widgets/tooltips
 import ./bench
 import ./inspection
 import ./views/closer_look { CloserLook }
+import ./views/dig_menu { DigMenu }
 import ./views/fit_panel { FitPanel }
 import ./views/loose_panel { LoosePanel }
 import ./views/pin_panel { PinPanel }
@@ -41,7 +43,7 @@ view Page() {
           "A style catches on, has its day, and fades. Put the pits in order, and each column becomes a spindle."
         </p>
       </hgroup>
-      <div class="row"><UndoButtons/></div>
+      <div class="row"><DigMenu/><UndoButtons/></div>
     </header>
     <main>
       <Workspace/>
@@ -50,6 +52,7 @@ view Page() {
     if inspection.inspected is some(id) and bench.dig.pit(id) is some(pit) {
       <CloserLook pit={pit}/>
     }
+    <dialog.ConfirmDialog/>
     <toasts.ToastList/>
     <tooltips.Tooltips/>
   </div>

@@ -1,4 +1,5 @@
 // The page's state: the dig that's on the workbench, and what has been done to it.
+import storage
 import extra/undo
 import ./rules/dig { Dig }
 import ./samples { Sample, Study }
@@ -15,7 +16,9 @@ fn Work.new(take study: Study) -> Work {
   Work { day_book: [Entry { what: "Opened {study.title}", score: study.dig.score() }], study }
 }
 
-var work = Work(Sample.heron_fen.study())
+live saved = storage.slot("study", Sample.heron_fen.study(), on.outside_change: follow_other_tab())
+
+var work = Work(@saved.value)
 var history = undo.History<Work>.new(max_steps: 200)
 pub var is_sorting = false
 
@@ -36,6 +39,7 @@ pub fn record(take changed: Dig, what: Str) {
   @work.study.dig = changed
   @work.day_book.push(Entry { what, score: changed.score() })
   if @work.day_book.size > day_book_length { _ = @work.day_book.remove(0) }
+  save()
 }
 
 // A change of the student's own pauses the sorting, so that she sees what it did.
@@ -44,12 +48,28 @@ pub fn change(take changed: Dig, what: Str) {
   record(changed, what)
 }
 
+pub fn open(take opened: Study) {
+  @is_sorting = false
+  @history.record(@work)
+  @work = Work(opened)
+  save()
+}
+
 pub fn step_back() {
   @is_sorting = false
-  @history.undo(edit @work)
+  if @history.undo(edit @work) { save() }
 }
 
 pub fn step_forward() {
   @is_sorting = false
-  @history.redo(edit @work)
+  if @history.redo(edit @work) { save() }
+}
+
+fn save() { @saved.set(@work.study) }
+
+// The history goes, or Undo would erase the other tab's work.
+fn follow_other_tab() {
+  @is_sorting = false
+  @history.clear()
+  @work = Work(@saved.value)
 }

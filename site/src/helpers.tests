@@ -26,3 +26,14 @@ pub fn type_in_cell(tab: BrowserTab, row: Int, column: Int, text: Str) {
   tab.type(css("tbody input"), text)
   tab.press("enter")
 }
+
+pub fn choose_from_digs(tab: BrowserTab, item: Str) {
+  tab.click(css("#digs"))
+  tab.click(item)
+}
+
+pub fn import_table(tab: BrowserTab, text: Str) {
+  choose_from_digs(tab, "Import a table…")
+  tab.type("Table", text)
+  tab.click("Import")
+}

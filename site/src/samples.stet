@@ -1,6 +1,7 @@
 // Invented digs to practice on.
 import json { Json }
 import ./rules/dig { Dig }
+import ./rules/finds { Count }
 import ./rules/sheet
 
 // A dig, with the words that introduce it.
@@ -26,4 +27,23 @@ table field_note(sample: Sample) -> Str {
 pub fn Sample.study(self) -> Study {
   dig = sheet.read(@counts) catch _ { panic("the samples are tested") }
   Study { title: @title, field_note: field_note(self), dig }
+}
+
+pub fn blank_study() -> Study {
+  var dig = Dig([], [])
+  for _ in 0..4 { dig.add_style() }
+  for _ in 0..6 { dig.add_pit() }
+  Study { title: "My dig", dig }
+}
+
+// Whether it has counts, names or pins that couldn't be had again by opening a sample.
+pub fn Study.has_own_work(self) -> Bool {
+  originals = Sample.all.map(sample => sample.study()) + [blank_study()]
+  not @dig.pins.is_empty() or not originals.any(original => have_same_entries(original.dig, @dig))
+}
+
+fn have_same_entries(a: Dig, b: Dig) -> Bool { a.styles == b.styles and entries(a) == entries(b) }
+
+fn entries(dig: Dig) -> List<(Text, List<Count>)> {
+  dig.pits.map(pit => (pit.name, pit.counts)).sorted()
 }

@@ -1,0 +1,64 @@
+// Opening another dig, and taking this one away.
+import browser
+import icons { Icon }
+import widgets/dialog
+import widgets/menus
+import ../bench
+import ../rules/sheet
+import ../samples { Sample, Study, blank_study }
+import ./import_dialog { ImportDialog }
+import ./workspace { Side }
+
+var is_importing = false
+
+// Only one dig is saved, so it asks before replacing the student's own.
+action open(study: Study, side: Side) {
+  skip if running
+
+  if bench.study.has_own_work() {
+    is_sure = await dialog.confirm(
+      "Replace {bench.study.title}?",
+      detail: "It has counts or pins of yours. Undo can bring it back, but only until you leave this page.",
+      accept: "Replace",
+      is_destructive: true,
+    )
+    if not is_sure { return }
+  }
+
+  @is_importing = false
+  bench.open(study)
+  workspace.turn_to(side)
+}
+
+// Excel needs the byte-order mark to read accents.
+fn download() {
+  Files.download(File(["\u{feff}{sheet.write(bench.dig)}"], "{bench.study.title}.csv"))
+}
+
+pub view DigMenu() {
+  <menus.Menu id="digs" class="digs">
+    view label() {
+      <Icon name={icons.shovel}/>
+      <span class="title">"Dig: {bench.study.title}"</span>
+      <Icon name={icons.chevron_down}/>
+    }
+    for sample in Sample.all {
+      <menus.MenuItem on.click={open(sample.study(), :shelves)}>
+        <span>"{sample.title} "<small class="muted">{sample.blurb}</small></span>
+      </menus.MenuItem>
+    }
+    <hr/>
+    <menus.MenuItem on.click={open(blank_study(), :counts)}>
+      <Icon name={icons.plus}/>"Start a blank table"
+    </menus.MenuItem>
+    <menus.MenuItem on.click={@is_importing = true}>
+      <Icon name={icons.upload}/>"Import a table…"
+    </menus.MenuItem>
+    <menus.MenuItem on.click={download()}>
+      <Icon name={icons.download}/>"Download the counts, in order"
+    </menus.MenuItem>
+  </menus.Menu>
+  if @is_importing {
+    <ImportDialog on.read={open(value, :shelves)} on.close={@is_importing = false}/>
+  }
+}

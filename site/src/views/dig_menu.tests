@@ -1,0 +1,80 @@
+import test_tabs { css, open_tab, wait }
+import ../helpers {
+  choose_from_digs, import_table, pin_pair, score, shelves, sort_fully, type_in_cell,
+}
+
+with test_tabs
+
+const three_pits = "Pit,Plain,Glazed\nNorth,9,1\nSouth,2,8\nMidden,5,5"
+
+test "a table is imported, sorted and downloaded in its new order" {
+  tab = open_tab("/")
+  import_table(tab, three_pits)
+  expect shelves(tab) == ["North", "South", "Midden"] and score(tab) == "85.0%"
+  sort_fully(tab)
+  choose_from_digs(tab, "Download the counts, in order")
+  expect tab.downloads()[0].body.utf8()
+    == "\u{feff}Pit,Plain,Glazed\r\nSouth,2,8\r\nMidden,5,5\r\nNorth,9,1\r\n"
+}
+
+test "a bad table stays in the dialog to be mended" {
+  tab = open_tab("/")
+  import_table(tab, "Pit,Plain\nNorth,9,1")
+  expect tab.is_visible("North has more counts than there are styles.")
+  tab.add_file("pits.csv", "text/csv", three_pits.bytes)
+  tab.type(css("input[type=file]"), "pits.csv")
+  expect not tab.is_visible("North has more counts than there are styles.")
+  tab.click("Import")
+  expect shelves(tab) == ["North", "South", "Midden"]
+}
+
+test "a blank table has bare shelves until a count is typed" {
+  tab = open_tab("/")
+  choose_from_digs(tab, "Start a blank table")
+  tab.click("Shelves")
+  expect tab.is_visible("The shelves are bare") and score(tab) == "–"
+  tab.click("Enter counts")
+  type_in_cell(tab, 2, 3, "12")
+  tab.click("Shelves")
+  expect shelves(tab) == ["Pit 2"] and tab.is_disabled("Sort the shelves")
+}
+
+test "it asks before replacing her own work, and Undo brings that back" {
+  tab = open_tab("/")
+  import_table(tab, three_pits)
+  tab.type("Earlier", "North")
+  choose_from_digs(tab, "First Season 6 pits to try by hand")
+  tab.click("Cancel")
+  expect shelves(tab).size == 3
+  choose_from_digs(tab, "First Season 6 pits to try by hand")
+  tab.click("Replace")
+  expect shelves(tab).size == 6 and tab.value("Earlier") == ""
+  tab.click("Undo")
+  tab.reload()
+  expect shelves(tab).size == 3
+}
+
+test "the order and the pins outlast a reload" {
+  tab = open_tab("/")
+  pin_pair(tab, "Kiln", "Well")
+  tab.click("One move")
+  before = shelves(tab)
+  tab.reload()
+  expect shelves(tab) == before and tab.texts(css(".pins li")) == ["Kiln before Well"]
+}
+
+test "a tab that's sorting gives way to a pin from another" {
+  (first, second) = (open_tab("/"), open_tab("/"))
+  first.click("Sort the shelves")
+  pin_pair(second, "Kiln", "Well")
+  wait(5s)
+  expect first.texts(css(".pins li")) == ["Kiln before Well"] and first.is_disabled("Undo")
+  expect shelves(first) == shelves(second)
+}
+
+test "saved text that can't be read gives way to the sample" {
+  tab = open_tab("/")
+  tab.store(:local, "study", "[1, 2")
+  tab.reload()
+  expect shelves(tab).size == 13
+}
