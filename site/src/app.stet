@@ -8,6 +8,7 @@ import ./inspection
 import ./views/closer_look { CloserLook }
 import ./views/dig_menu { DigMenu }
 import ./views/fit_panel { FitPanel }
+import ./views/help { Help }
 import ./views/loose_panel { LoosePanel }
 import ./views/pin_panel { PinPanel }
 import ./views/pottery { Patterns }
@@ -43,7 +44,7 @@ view Page() {
           "A style catches on, has its day, and fades. Put the pits in order, and each column becomes a spindle."
         </p>
       </hgroup>
-      <div class="row"><DigMenu/><UndoButtons/></div>
+      <div class="row"><DigMenu/><Help/><UndoButtons/></div>
     </header>
     <main>
       <Workspace/>

@@ -37,3 +37,11 @@ test "each spindle is under its own pot, and as wide as its style's widest row" 
     expect (spindle.width - widest).abs() < 1.0
   }
 }
+
+test "the help opens and closes" {
+  tab = open_tab("/")
+  tab.click("How it works")
+  expect tab.has_text(css("dialog"), "over 10 percentage points")
+  tab.click("Back to the dig")
+  expect tab.count(css("dialog")) == 0
+}
