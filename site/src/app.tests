@@ -13,10 +13,10 @@ test "a pit's counts and sherds are drawn to scale, and stay the same wherever i
   tab = open_tab("/")
   finds = `.finds[aria-label="151 Cord-marked, 18 Punctate"]`
   before = tab.bounding_boxes(css("{finds} .strip")).map(strip => (strip.x, strip.width))
-  expect (before[0].1 / before[1].1).to_fixed(2) == "8.39"
+  expect (before[1].1 / before[0].1).to_fixed(2) == "8.39"
   sort_fully(tab)
   expect tab.bounding_boxes(css("{finds} .strip")).map(strip => (strip.x, strip.width)) == before
-  expect tab.texts(css("{finds} .count")) == ["151", "18"]
+  expect tab.texts(css("{finds} .count")) == ["18", "151"]
   expect tab.texts(css(".shelf:has({finds}) .name")) == ["Alder Carr"]
 }
 
@@ -44,4 +44,21 @@ test "the help opens and closes" {
   expect tab.has_text(css("dialog"), "over 10 percentage points")
   tab.click("Back to the dig")
   expect tab.count(css("dialog")) == 0
+}
+
+test "every screen fits a phone" {
+  tab = open_tab("/")
+  tab.resize(360, 740)
+  sort_fully(tab)
+  expect not tab.overflows_horizontally(css("html"))
+  tab.click("Look at Badger Sett")
+  expect not tab.overflows_horizontally(css("dialog"))
+  tab.click("Leave it on the shelf")
+  tab.click("Counts")
+  expect not tab.overflows_horizontally(css("html"))
+}
+
+test "random use breaks nothing" {
+  set_time_limit(120s)
+  open_tab("/").run_random_steps(120)
 }

@@ -13,6 +13,13 @@ pub live loose: List<Misfit> = if sorting.is_settled {
   []
 }
 
+// Another tab may take the pit away while it's being looked at.
+task lose_sight {
+  run while @inspected is some(id) and not bench.order.has(id)
+
+  look_away()
+}
+
 pub fn look_at(id: PitId) {
   bench.set_sorting(false)
   @inspected = id

@@ -42,3 +42,12 @@ test "a closer look pauses the sorting, and the top pit has nothing above it" {
   tab.press("escape")
   expect shelves(tab) == before and tab.count(css("dialog")) == 0
 }
+
+test "a closer look ends if another tab takes the pit off the shelves" {
+  (first, second) = (open_tab("/"), open_tab("/"))
+  first.click("Look at Kiln")
+  second.click("Look at Kiln")
+  second.click("Set it aside")
+  wait(1s)
+  expect first.count(css("dialog")) == 0
+}

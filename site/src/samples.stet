@@ -33,7 +33,7 @@ pub fn blank_study() -> Study {
   var dig = Dig([], [])
   for _ in 0..4 { dig.add_style() }
   for _ in 0..6 { dig.add_pit() }
-  Study { title: "My dig", dig }
+  Study { title: "Untitled", dig }
 }
 
 // Whether it has counts, names or pins that couldn't be had again by opening a sample.

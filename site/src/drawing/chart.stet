@@ -7,8 +7,8 @@ pub const shelf_height = 42
 // Even a rare style needs room for its name.
 const narrowest_column = whole * 2 / 5
 
-// The part of the width that's left as gaps between the columns.
-const spacing = 0.08
+// The part of the width that's left between two columns, where the counts are written.
+const gap = 0.025
 
 pub data Column { center: F64, width: F64 }
 
@@ -18,10 +18,10 @@ pub type Chart { pub readonly columns: List<Column>, pixels_per_share: F64 }
 pub fn Chart.new(pits: [Pit], style_count: Size, width: F64) -> Chart {
   rooms =
     List.filled_by(style_count, style => Int(max(fit.peak(column(pits, style)), narrowest_column)))
-  pixels_per_share = width * (1.0 - spacing) / F64(max(1, rooms.sum()))
+  pixels_per_share = width * (1.0 - gap * F64(style_count)) / F64(max(1, rooms.sum()))
   var columns = List<Column>(), left = 0.0
   for room in rooms {
-    column_width = F64(room) * pixels_per_share + width * spacing / F64(style_count)
+    column_width = F64(room) * pixels_per_share + width * gap
     columns.push(Column { center: left + column_width / 2.0, width: column_width })
     left += column_width
   }

@@ -1,11 +1,11 @@
 import ../rules/helpers { dig_of }
 
 // The peaks are 100% and 10%, and the second gets the room of 40%. That's 4 pixels for each 1%.
-fn two_columns() -> Chart { Chart(dig_of([[5, 0], [9, 1]]).pits, 2, 560.0 / 0.92) }
+fn two_columns() -> Chart { Chart(dig_of([[5, 0], [9, 1]]).pits, 2, 560.0 / 0.95) }
 
 test "the columns share the width by their peaks" {
   columns = two_columns().columns.map(it => point(it.center, it.width))
-  expect columns == ["212.2,424.3", "516.5,184.3"]
+  expect columns == ["207.4,414.7", "502.1,174.7"]
 }
 
 test "an outline passes through both ends of each shelf's row" {

@@ -2,17 +2,16 @@
   /* The columns lie between the pits' names and the margin where pins go. */
   --names: 158px;
   --margin: 44px;
-  padding-top: 4px;
   border: 7px solid #6b4529;
   border-radius: 10px;
-  background: radial-gradient(120% 90% at 50% 0, #2c3a3a, #182222);
-  box-shadow: inset 0 2px 18px #000a, 0 0 0 1px #3d2614, 0 14px 30px -14px #2b170899;
+  background: linear-gradient(#263333 120px, #182222);
+  box-shadow: 0 0 0 1px #3d2614, 0 14px 30px -14px #2b170899;
   color: #efe4cf;
 }
 
-.rail { display: flex; align-items: end; padding: 5px var(--margin) 5px 0 }
+.rail { display: flex; align-items: end; padding: 7px var(--margin) 6px 0 }
 .styles { display: flex; flex: 1; min-width: 0 }
-.key { flex: 1; align-self: center; color: #a9b0a6; font-size: 0.78rem; text-align: right }
+.key { flex: 1; align-self: center; margin: 0; color: #a9b0a6; font-size: 0.78rem; text-align: right }
 
 .style {
   display: flex;
@@ -44,6 +43,15 @@
 
 @media (prefers-reduced-motion: no-preference) {
   .spindles path { transition: d 0.6s ease-in-out }
+}
+
+/* On a long stack, the styles' names stay in view. */
+@media screen and (min-width: 721px) and (min-height: 600px) {
+  .rail:first-child { position: sticky; top: 0; z-index: 3; background: #263333 }
+}
+
+@media print {
+  .cabinet { print-color-adjust: exact }
 }
 
 @media (max-width: 720px) {

@@ -4,6 +4,7 @@
   align-items: center;
   gap: 4px;
   width: var(--names);
+  margin: 0;
   padding-left: 32px;
   color: #a9b0a6;
   font: italic 0.92rem/1.6 var(--font-heading);

@@ -44,7 +44,7 @@ pub view DigMenu() {
     }
     for sample in Sample.all {
       <menus.MenuItem on.click={open(sample.study(), :shelves)}>
-        <span>"{sample.title} "<small class="muted">{sample.blurb}</small></span>
+        <span class="sample">"{sample.title} "<small class="muted">{sample.blurb}</small></span>
       </menus.MenuItem>
     }
     <hr/>

@@ -10,7 +10,7 @@ const max_file_size = 1_000_000
 const example = "Pit,Plain,Painted,Glazed\nNorth pit,40,9,0\nSouth pit,3,21,30\nMidden,18,35,6"
 
 pub view ImportDialog(on.read: Study, on.close) {
-  var title = "My dig"
+  var title = "Untitled"
   var text = ""
   var problem: Text? = none
 
@@ -33,7 +33,7 @@ pub view ImportDialog(on.read: Study, on.close) {
       return
     }
 
-    on.read(Study { title: if @title.is_blank() { "My dig" } else { @title.trim() }, dig })
+    on.read(Study { title: if @title.is_blank() { "Untitled" } else { @title.trim() }, dig })
   }
 
   <dialog.AlertDialog aria-label="Import a table" on.close={on.close()}>

@@ -28,7 +28,7 @@
 
 .tag {
   position: absolute;
-  bottom: 8px;
+  bottom: 7px;
   left: 32px;
   display: flex;
   align-items: center;
@@ -45,7 +45,15 @@
 }
 
 .tag:hover { background: #fff6df }
-.name { padding-block: 2px; overflow: hidden; text-overflow: ellipsis; white-space: nowrap }
+
+.name {
+  display: -webkit-box;
+  overflow: hidden;
+  overflow-wrap: anywhere;
+  white-space: normal;
+  -webkit-box-orient: vertical;
+  -webkit-line-clamp: 2;
+}
 
 .finds {
   position: absolute;
@@ -55,9 +63,10 @@
   overflow: visible;
 }
 
-.count { fill: #c9c2b0; font-size: 10.5px }
+.count { fill: #d5cebc; stroke: #1c2727; stroke-width: 2.5; paint-order: stroke; font-size: 10.5px }
 
 @media (max-width: 720px) {
   .tag { left: 24px; max-width: calc(var(--names) - 25px); padding: 0 4px; font-size: 0.78rem }
+  .loose { translate: 5px 1px; rotate: 1.2deg }
   .count { display: none }
 }

@@ -1,5 +1,4 @@
 // One pit's shelf.
-import icons { Icon }
 import ../bench
 import ../drawing/chart { Chart, shelf_height }
 import ../inspection
@@ -19,10 +18,10 @@ pub view Shelf(pit: Pit, place: Int, layout: Chart, is_dragging: Bool) {
       <button
         class="plain tag"
         aria-label="Look at {pit.name}"
+        data-tip="Look at {pit.name}"
         on.click={inspection.look_at(pit.id)}
       >
         <span class="name">{pit.name}</span>
-        if @is_loose { <Icon class="wide-only" name={icons.search}/> }
       </button>
       <Finds pit={pit} layout={layout}/>
     </div>
@@ -31,7 +30,10 @@ pub view Shelf(pit: Pit, place: Int, layout: Chart, is_dragging: Bool) {
 
 view Finds(pit: Pit, layout: Chart) {
   <svg class="finds" role="img" aria-label={describe(pit, bench.dig.styles)}>
-    for at, style in bench.dig.styles {
+    // From right to left, so that a long count lies over the next column's sherds and not under
+    // them.
+    for at in reverse 0..bench.dig.styles.size {
+      style = bench.dig.styles[at]
       if pit.counts[at] == 0 { continue }
       width = layout.width_of(pit.share(at))
       <g transform="translate({layout.columns[at].center} {shelf_height - plank})">
