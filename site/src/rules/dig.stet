@@ -85,9 +85,14 @@ pub fn Dig.arranged(self, order: [PitId]) -> Dig {
 pub fn Dig.improve(edit self, order: [PitId]) -> Bool {
   claim has_same_finds(self, old self) and identical(@pins, old @pins)
   claim if result { @climb() < old @climb() } else { identical(self, old self) }
+  claim result == ((old self).arranged(order).climb() < old @climb())
+
+  // The figure that the student watches never drops.
+  claim @score() >= old @score()
 
   proposed = @arranged(order)
   if proposed.climb() >= @climb() { return false }
+  proof fit.less_climb_scores_no_worse(proposed.shelved(), @shelved(), @styles.size)
   self = proposed
   true
 }
@@ -98,6 +103,13 @@ pub fn Dig.pin(edit self, pin: Pin) -> Bool {
   claim has_same_finds(self, old self)
   claim if result { @pins.has(pin) } else { identical(self, old self) }
   claim every other in old @pins { @pins.has(other) }
+
+  // A true clue is never turned away.
+  claim if not result and has_pit(@pits, pin.earlier) and has_pit(@pits, pin.later) {
+    every order: List<Pit> {
+      not (is_permutation(order, @pits) and respects(order, @pins + [pin]))
+    }
+  }
 
   if @pins.has(pin) { return true }
   if not has_pit(@pits, pin.earlier) or not has_pit(@pits, pin.later) { return false }

@@ -47,9 +47,39 @@ pub fn total_climb(pits: [Pit], style_count: Size) -> Int {
   List.filled_by(style_count, style => climb(column(pits, style))).sum()
 }
 
+fn total_peak(pits: [Pit], style_count: Size) -> Int {
+  List.filled_by(style_count, style => Int(peak(column(pits, style)))).sum()
+}
+
 // How much of the climbing was needed to reach the peaks, rounded down.
 pub fn score(pits: [Pit], style_count: Size) -> Int {
   climbed = total_climb(pits, style_count)
-  needed = List.filled_by(style_count, style => Int(peak(column(pits, style)))).sum()
-  if climbed == 0 { perfect } else { needed * perfect / climbed }
+  if climbed == 0 { perfect } else { total_peak(pits, style_count) * perfect / climbed }
+}
+
+pub proof fn less_climb_scores_no_worse(better: [Pit], worse: [Pit], style_count: Size) {
+  require is_permutation(better, worse)
+  require total_climb(better, style_count) < total_climb(worse, style_count)
+  claim if score(better, style_count) returns high and score(worse, style_count) returns low {
+    high >= low
+  }
+
+  if total_peak(better, style_count) returns a and total_peak(worse, style_count) returns b {
+    prove every style in 0..style_count {
+      peak(column(better, style)) == peak(column(worse, style))
+    } by {
+      same_peak(better, worse, style)
+    }
+
+    prove a == b
+  }
+}
+
+proof fn same_peak(a: [Pit], b: [Pit], style: Int) {
+  require is_permutation(a, b)
+  claim if column(a, style) returns first and column(b, style) returns second {
+    peak(first) == peak(second)
+  }
+
+  permutation_has_same_items(a, b)
 }
