@@ -75,11 +75,10 @@ pub proof fn less_climb_scores_no_worse(better: [Pit], worse: [Pit], style_count
   }
 }
 
+// Reordering the pits leaves each style's peak as it was.
 proof fn same_peak(a: [Pit], b: [Pit], style: Int) {
   require is_permutation(a, b)
   claim if column(a, style) returns first and column(b, style) returns second {
     peak(first) == peak(second)
   }
-
-  permutation_has_same_items(a, b)
 }

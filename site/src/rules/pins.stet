@@ -74,11 +74,11 @@ proof fn deadlock(stuck: [Pit], wish: [Pit], order: [Pit], pins: [Pin]) {
   claim not (is_permutation(order, wish) and respects(order, pins))
 
   if is_permutation(order, wish) and respects(order, pins) {
-    permutation_has_same_items(order, wish)
     none_above(stuck, order, pins, order.size)
   }
 }
 
+// By induction, none of them is in the top `depth` places.
 proof fn none_above(stuck: [Pit], order: [Pit], pins: [Pin], depth: Size) {
   require depth <= order.size and respects(order, pins)
   require every pit in stuck { is_covered(pit, stuck, pins) }
