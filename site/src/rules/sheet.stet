@@ -39,6 +39,11 @@ fn tidy(row: [Text]) -> List<Text> {
 
 fn check_names(names: [Text], noun: Str) {
   if naming_problem(names, noun) is some(why) { fail Unreadable { why } }
+
+  // A spreadsheet's totals would pass for one more pit or style, and skew the order.
+  if names.any(name => name.lower_ascii() is "total" | "totals") {
+    fail Unreadable { why: "Leave out the totals, or they'd be taken for a {noun}." }
+  }
 }
 
 // A style that's named after a ware is drawn as that ware, and the others take what's left.

@@ -26,6 +26,13 @@ test "a mistake gets a sentence that says what's wrong" {
   expect complaint("Pit,A{"\nWell,1".repeat(61)}") == "There's room for 60 pits, and this has 61."
 }
 
+test "totals aren't taken for finds" {
+  expect complaint("Pit,A,Total\nWell,1,1")
+    == "Leave out the totals, or they'd be taken for a style."
+  expect complaint("Pit,A\nWell,1\nTOTALS,1")
+    == "Leave out the totals, or they'd be taken for a pit."
+}
+
 test "a count is never guessed at" {
   cell = each("-1", "2.5", "lots", "1000000")
   expect complaint("Pit,A\nWell,{cell}").starts_with("Well has “{cell}” for A.")
@@ -34,7 +41,7 @@ test "a count is never guessed at" {
 test "a name that looks like a formula is disarmed, and comes back as it was" {
   dig = read("Pit,A\n=1+1,3")
   expect write(dig) == "Pit,A\r\n\"'=1+1\",\"3\"\r\n"
-  expect read(write(dig)) == dig
+  expect read(write(dig)) == dig and read("\u{feff}{write(dig)}") == dig
 }
 
 test "what's written reads back" (first: (Count, Count), others: List<(Count, Count)>) {
