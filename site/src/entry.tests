@@ -82,3 +82,30 @@ test "turning to the counts stops the sorting" {
   wait(5s)
   expect tab.count(css(".day-book li")) == 2
 }
+
+test "a count that's half typed is kept on leaving the table" {
+  tab = open_tab("/")
+  tab.click("Counts")
+  tab.click(cell(1, 2))
+  tab.press("7")
+  tab.click("Shelves")
+  expect tab.name_of(css("li:first-child .finds")).starts_with("7 Cord-marked")
+}
+
+test "with every style removed the shelves are bare, and styles can be added up to twelve" {
+  set_time_limit(120s)
+  tab = open_tab("/")
+  tab.click("Counts")
+  for _ in 0..7 {
+    tab.click(css(".style-field:first-child button"))
+    wait(1s)
+  }
+
+  tab.click("Shelves")
+  tab.click("Enter counts")
+  for _ in 0..12 { tab.click("Add a style") }
+  expect tab.is_disabled("Add a style")
+  type_in_cell(tab, 1, 13, "5")
+  tab.click("Shelves")
+  expect tab.name_of(css(".finds")) == "5 Style 12"
+}

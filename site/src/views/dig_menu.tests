@@ -78,3 +78,14 @@ test "saved text that can't be read gives way to the sample" {
   tab.reload()
   expect shelves(tab).size == 13
 }
+
+test "an import that she doesn't confirm keeps both her dig and her pasted text" {
+  tab = open_tab("/")
+  pin_pair(tab, "Kiln", "Well")
+  import_table(tab, three_pits)
+  tab.press("escape")
+  expect tab.value("Table") == three_pits and tab.count(css(".shelf")) == 13
+  tab.click("Import")
+  tab.click("Replace")
+  expect shelves(tab).size == 3 and tab.count(css(".pins li")) == 0
+}
