@@ -62,3 +62,10 @@ test "random use breaks nothing" {
   set_time_limit(120s)
   open_tab("/").run_random_steps(120)
 }
+
+test "a spindle starts as wide as the top shelf's row" {
+  tab = open_tab("/")
+  reach = tab.bounding_box(css("li:first-child .finds g:last-child .strip")).width / 2.0
+  outline = tab.attribute(css(".spindles path:first-child"), "d") else ""
+  expect outline.starts_with("M{reach.to_fixed(1)},0.0 ")
+}

@@ -1,5 +1,5 @@
 import test_tabs { css, open_tab, wait }
-import ./helpers { pin_pair, score, shelves, sort_fully }
+import ./helpers { import_table, pin_pair, score, shelves, sort_fully }
 
 with test_tabs
 
@@ -50,4 +50,15 @@ test "a closer look ends if another tab takes the pit off the shelves" {
   second.click("Set it aside")
   wait(1s)
   expect first.count(css("dialog")) == 0
+}
+
+test "a closer look draws each style to scale, and warns of a small sample" {
+  tab = open_tab("/")
+  import_table(tab, "Pit,Plain,Glazed\nScrape,1,3\nMidden,10,20")
+  tab.click("Look at Scrape")
+  expect tab.attribute(css("dialog tr:nth-child(2) .strip"), "width") == "172.5"
+  expect tab.has_text(css(".finding"), "With so few sherds")
+  tab.press("escape")
+  tab.click("Look at Midden")
+  expect tab.texts(css(".finding")) == ["This pit hasn't shaken loose."]
 }
