@@ -1,6 +1,6 @@
 // A table of finds, in its current order, with the student's pins. Only this file can change one.
 import json { Json }
-import ./finds { Pit, PitId, Style, Ware, max_pits }
+import ./finds { Pit, PitId, Style, Ware, has_distinct_ids, has_distinct_wares, max_pits }
 import ./fit
 import ./pins { Pin, bypass, honor, respects }
 
@@ -14,11 +14,14 @@ pub type Dig {
   claim every pit in @pits { pit.counts.size == @styles.size }
   // allow(slow-guard): A dig has a few dozen pits, and is only read from this browser.
   claim every pin in @pins { has_pit(@pits, pin.earlier) and has_pit(@pits, pin.later) }
+  claim has_distinct_ids(@pits) and has_distinct_wares(@styles)
 
 pub Dig is Json
 
 pub fn Dig.new(take styles: List<Style>, take pits: List<Pit>) -> Dig {
   require pits.all(pit => pit.counts.size == styles.size)
+  require has_distinct_ids(pits) and has_distinct_wares(styles)
+  claim result.styles == styles and result.pits == pits and result.pins.is_empty()
 
   Dig { styles, pits }
 }
@@ -103,6 +106,10 @@ pub fn Dig.pin(edit self, pin: Pin) -> Bool {
   claim has_same_finds(self, old self)
   claim if result { @pins.has(pin) } else { identical(self, old self) }
   claim every other in old @pins { @pins.has(other) }
+  claim every other in @pins { other == pin or (old @pins).has(other) }
+
+  // No pit moves for a pin that the order already agrees with.
+  claim if respects(old @pits, [pin]) { @pits == old @pits }
 
   // A true clue is never turned away.
   claim if not result and has_pit(@pits, pin.earlier) and has_pit(@pits, pin.later) {
@@ -124,7 +131,7 @@ pub fn Dig.pin(edit self, pin: Pin) -> Bool {
 }
 
 pub fn Dig.unpin(edit self, pin: Pin) {
-  claim identical(@pits, old @pits)
+  claim identical(@pits, old @pits) and identical(@styles, old @styles)
   claim @pins == (old @pins).filter(other => other != pin)
 
   @pins.retain(other => other != pin)
@@ -132,7 +139,10 @@ pub fn Dig.unpin(edit self, pin: Pin) {
 
 pub fn Dig.set_aside(edit self, id: PitId, is_aside: Bool) {
   claim @pits.size == old @pits.size and identical(@pins, old @pins)
-  claim every at in 0..@pits.size { @pits[at].counts == (old @pits)[at].counts }
+  claim identical(@styles, old @styles)
+  claim every at, was in old @pits {
+    @pits[at] == if was.id == id { Pit { ..was, is_aside } } else { was }
+  }
 
   at = @pits.find_where(pit => pit.id == id) else return
   @pits[at].is_aside = is_aside
@@ -140,9 +150,11 @@ pub fn Dig.set_aside(edit self, id: PitId, is_aside: Bool) {
 
 // The rest of this file is for entering counts.
 
-// Gives the pit that has this one's id its name and counts.
+// Puts this pit in the place of the one that has its id.
 pub fn Dig.correct(edit self, pit: Pit) {
   require pit.counts.size == @styles.size
+  claim identical(@styles, old @styles) and identical(@pins, old @pins)
+  claim @pits == (old @pits).map(was => if was.id == pit.id { pit } else { was })
 
   at = @pits.find_where(other => other.id == pit.id) else return
   @pits[at] = pit
@@ -151,6 +163,17 @@ pub fn Dig.correct(edit self, pit: Pit) {
 pub fn Dig.has_room_for_pit(self) -> Bool { @pits.size < max_pits }
 
 pub fn Dig.add_pit(edit self) {
+  claim identical(@styles, old @styles) and identical(@pins, old @pins)
+  claim (old @pits).is_prefix_of(@pits)
+  claim @pits.size == old @pits.size + if old @pits.size < max_pits { 1 } else { 0 }
+
+  // It has no sherds, and inherits no pin.
+  claim every added in @pits[old @pits.size..] {
+    added.counts.all(count => count == 0)
+      and not added.is_aside
+      and not @pins.any(pin => pin.earlier == added.id or pin.later == added.id)
+  }
+
   if not @has_room_for_pit() { return }
   var id = 0
   while has_pit(@pits, id) { id += 1 }
@@ -160,6 +183,10 @@ pub fn Dig.add_pit(edit self) {
 
 // Its pins go with it.
 pub fn Dig.remove_pit(edit self, id: PitId) {
+  claim identical(@styles, old @styles)
+  claim @pits == (old @pits).filter(pit => pit.id != id)
+  claim @pins == (old @pins).filter(pin => pin.earlier != id and pin.later != id)
+
   at = @pits.find_where(pit => pit.id == id) else return
   _ = @pits.remove(at)
   @pins.retain(pin => not pin.touches(id))
@@ -169,18 +196,49 @@ pub fn Dig.spare_ware(self) -> Ware? {
   Ware.all.first_where(ware => not @styles.any(style => style.ware == ware))
 }
 
+// The same pits in the same order, with the same names, standing and pins, whatever their counts.
+spec fn has_same_pits(a: Dig, b: Dig) -> Bool {
+  identical(a.pins, b.pins)
+    and a.pits.size == b.pits.size
+    and every at, pit in a.pits { pit == Pit { ..b.pits[at], counts: pit.counts } }
+}
+
 pub fn Dig.add_style(edit self) {
+  spec is_full = every ware: Ware { (old @styles).any(style => style.ware == ware) }
+  claim has_same_pits(self, old self) and (old @styles).is_prefix_of(@styles)
+  claim @styles.size == old @styles.size + if is_full { 0 } else { 1 }
+  claim every at, was in old @pits {
+    @pits[at].counts == if is_full { was.counts } else { was.counts + [0] }
+  }
+
   ware = @spare_ware() else return
   @styles.push(Style { ware, name: unused_name("Style", @styles.map(style => style.name)) })
   for edit pit in @pits { pit.counts.push(0) }
 }
 
 pub fn Dig.rename_style(edit self, ware: Ware, name: Str) {
+  claim identical(@pits, old @pits) and identical(@pins, old @pins)
+  claim @styles.size == old @styles.size
+  claim every at, was in old @styles {
+    @styles[at].ware == was.ware
+      and @styles[at].name == if was.ware == ware { name } else { was.name }
+  }
+
   at = @styles.find_where(style => style.ware == ware) else return
   @styles[at].name = name
 }
 
+// Every other count stays under its own style.
 pub fn Dig.remove_style(edit self, ware: Ware) {
+  claim has_same_pits(self, old self)
+  claim if (old @styles).all(style => style.ware != ware) { identical(self, old self) }
+  claim every gone, style in old @styles {
+    if style.ware == ware {
+      @styles == (old @styles).without(gone)
+        and every at, was in old @pits { @pits[at].counts == was.counts.without(gone) }
+    }
+  }
+
   at = @styles.find_where(style => style.ware == ware) else return
   _ = @styles.remove(at)
   for edit pit in @pits { _ = pit.counts.remove(at) }

@@ -48,6 +48,12 @@ test "saved text that breaks a pin isn't read" {
     is none
 }
 
+test "saved text in which two pits or two styles can't be told apart isn't read" {
+  saved = json.encode(three_pits())
+  expect json.try_decode<Dig>(saved.replace(`"id":1`, `"id":0`)) is none
+  expect json.try_decode<Dig>(saved.replace(`"dotted"`, `"corded"`)) is none
+}
+
 test "a new pit doesn't inherit the pins or the name of another" {
   var dig = three_pits()
   expect dig.pin(Pin { earlier: 2, later: 0 })

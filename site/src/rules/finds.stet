@@ -38,6 +38,20 @@ pub Style is Json
 pub data Pit { key id: PitId, name: Text, counts: List<Count>, is_aside: Bool = false }
 pub Pit is Json
 
+pub fn has_distinct_ids(pits: [Pit]) -> Bool {
+  claim result == pits.all_distinct(pit => pit.id)
+
+  every j in 0..pits.size {
+    every i in 0..j { pits[i].id != pits[j].id }
+  }
+}
+
+pub fn has_distinct_wares(styles: [Style]) -> Bool {
+  every j in 0..styles.size {
+    every i in 0..j { styles[i].ware != styles[j].ware }
+  }
+}
+
 pub fn Pit.total(self) -> Int { @counts.sum(count => Int(count)) }
 
 // A pit with no sherds says nothing about fashion, so it waits with those that were set aside.
