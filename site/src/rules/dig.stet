@@ -34,11 +34,23 @@ pub fn Dig.name_of(self, id: PitId) -> Text { @pit(id)?.name else "A missing pit
 
 fn on_shelves(pits: [Pit]) -> List<Pit> { pits.filter(pit => pit.is_shelved()) }
 
-pub fn Dig.shelved(self) -> List<Pit> { on_shelves(@pits) }
+pub fn Dig.shelved(self) -> List<Pit> {
+  claim result == @pits.filter(pit => pit.is_shelved())
 
-pub fn Dig.climb(self) -> Int { fit.total_climb(@shelved(), @styles.size) }
+  on_shelves(@pits)
+}
 
-pub fn Dig.score(self) -> Int { fit.score(@shelved(), @styles.size) }
+pub fn Dig.climb(self) -> Int {
+  claim result == fit.all_rises(@shelved(), @styles.size)
+
+  fit.total_climb(@shelved(), @styles.size)
+}
+
+pub fn Dig.score(self) -> Int {
+  claim result == fit.exact_score(@shelved(), @styles.size)
+
+  fit.score(@shelved(), @styles.size)
+}
 
 // What the pins say about the pits on the shelves, even by way of a pit that's off them.
 pub fn Dig.shelf_pins(self) -> List<Pin> {

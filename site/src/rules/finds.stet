@@ -52,19 +52,43 @@ pub fn has_distinct_wares(styles: [Style]) -> Bool {
   }
 }
 
-pub fn Pit.total(self) -> Int { @counts.sum(count => Int(count)) }
+pub spec fn sherds_in(pit: Pit) -> Int { pit.counts.sum(count => Int(count)) }
+
+pub fn Pit.total(self) -> Int {
+  claim result == sherds_in(self)
+
+  @counts.sum(count => Int(count))
+}
 
 // A pit with no sherds says nothing about fashion, so it waits with those that were set aside.
-pub fn Pit.is_shelved(self) -> Bool { not @is_aside and @total() > 0 }
+pub fn Pit.is_shelved(self) -> Bool {
+  claim result == (not @is_aside and any count in @counts { count > 0 })
+
+  not @is_aside and @total() > 0
+}
+
+pub spec fn exact_share(pit: Pit, style: Int) -> Int {
+  if sherds_in(pit) == 0 { 0 } else { (pit.counts.get(style) else 0) * whole / sherds_in(pit) }
+}
 
 // How much of this pit's pottery is in one style, rounded down.
 pub fn Pit.share(self, style: Int) -> Share {
+  claim result == exact_share(self, style)
+
   total = @total()
   if total == 0 { 0 } else { @counts[style] * whole / total }
 }
 
+pub spec fn exact_column(pits: [Pit], style: Int) -> [Int] {
+  pits.map(pit => exact_share(pit, style))
+}
+
 // One style's share of each pit.
-pub fn column(pits: [Pit], style: Int) -> List<Share> { pits.map(pit => pit.share(style)) }
+pub fn column(pits: [Pit], style: Int) -> List<Share> {
+  claim result == exact_column(pits, style)
+
+  pits.map(pit => pit.share(style))
+}
 
 // Says what's wrong if a name is blank, or is there twice, whatever its capitals.
 pub fn naming_problem(names: [Text], noun: Str) -> Text? {

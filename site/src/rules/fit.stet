@@ -2,7 +2,9 @@
 //
 // Walk along one style's column, starting from nothing, and add up every rise. A spindle climbs to
 // its peak once, so its climb equals its peak. Any other shape has to climb some of the way again.
-import ./finds { Pit, Share, column }
+import ./finds { Pit, Share, column, exact_column }
+
+part proofs/fit
 
 // A fit is in tenths of a percent.
 pub const perfect = 1000
@@ -13,7 +15,40 @@ spec fn is_spindle(shares: [Share], widest: Int) -> Bool {
   }
 }
 
+// Whether the style fades and comes back.
+spec fn has_dip(shares: [Int]) -> Bool {
+  any k in 0..shares.size {
+    any j in 0..k {
+      any i in 0..j { shares[i] > shares[j] and shares[j] < shares[k] }
+    }
+  }
+}
+
+// Every rise along a column, starting from nothing.
+pub spec fn rises(shares: [Int]) -> Int {
+  last = shares.last() else return 0
+  above = shares[..shares.size - 1]
+  rises(above) + max(0, last - (above.last() else 0))
+}
+
+pub spec fn highest(shares: [Int]) -> Int { shares.max() else 0 }
+
+pub spec fn all_rises(pits: [Pit], style_count: Int) -> Int {
+  range_list(0, style_count).sum(style => rises(exact_column(pits, style)))
+}
+
+spec fn all_peaks(pits: [Pit], style_count: Int) -> Int {
+  range_list(0, style_count).sum(style => highest(exact_column(pits, style)))
+}
+
+pub spec fn exact_score(pits: [Pit], style_count: Int) -> Int {
+  climbs = all_rises(pits, style_count)
+  if climbs == 0 { perfect } else { all_peaks(pits, style_count) * perfect / climbs }
+}
+
 pub fn climb(shares: [Share]) -> Int {
+  claim result == rises(shares)
+
   // A spindle costs only its peak, and nothing costs less than that.
   claim every widest in 0..shares.size {
     if is_spindle(shares, widest) { result == shares[widest] }
@@ -44,16 +79,27 @@ pub fn wobble(shares: [Share]) -> Int { climb(shares) - peak(shares) }
 
 // The peaks are the same in every order, so the order with less climbing has the better fit.
 pub fn total_climb(pits: [Pit], style_count: Size) -> Int {
+  claim result == all_rises(pits, style_count)
+
   List.filled_by(style_count, style => climb(column(pits, style))).sum()
 }
 
 fn total_peak(pits: [Pit], style_count: Size) -> Int {
+  claim result == all_peaks(pits, style_count)
+
   List.filled_by(style_count, style => Int(peak(column(pits, style)))).sum()
 }
 
 // How much of the climbing was needed to reach the peaks, rounded down.
 pub fn score(pits: [Pit], style_count: Size) -> Int {
+  claim result == exact_score(pits, style_count)
+
+  // It reaches 100% just when no style fades and comes back, however slightly.
+  claim 0 <= result <= perfect
+  claim (result < perfect) == any style in 0..style_count { has_dip(exact_column(pits, style)) }
+
   climbed = total_climb(pits, style_count)
+  proof climbs_cover_peaks(pits, style_count)
   if climbed == 0 { perfect } else { total_peak(pits, style_count) * perfect / climbed }
 }
 
@@ -64,21 +110,7 @@ pub proof fn less_climb_scores_no_worse(better: [Pit], worse: [Pit], style_count
     high >= low
   }
 
-  if total_peak(better, style_count) returns a and total_peak(worse, style_count) returns b {
-    prove every style in 0..style_count {
-      peak(column(better, style)) == peak(column(worse, style))
-    } by {
-      same_peak(better, worse, style)
-    }
-
-    prove a == b
-  }
-}
-
-// Reordering the pits leaves each style's peak as it was.
-proof fn same_peak(a: [Pit], b: [Pit], style: Int) {
-  require is_permutation(a, b)
-  claim if column(a, style) returns first and column(b, style) returns second {
-    peak(first) == peak(second)
-  }
+  same_peaks(better, worse, style_count)
+  climbs_cover_peaks(better, style_count)
+  prove exact_score(better, style_count) >= exact_score(worse, style_count)
 }
