@@ -2,7 +2,7 @@
 import json { Json }
 import ./finds { Pit, PitId, Style, Ware, has_distinct_ids, has_distinct_wares, max_pits }
 import ./fit
-import ./pins { Pin, bypass, honor, respects }
+import ./pins { Pin, bypass, honor, precedes, respects }
 
 pub type Dig {
   pub readonly styles: List<Style>,
@@ -52,13 +52,49 @@ pub fn Dig.score(self) -> Int {
   fit.score(@shelved(), @styles.size)
 }
 
+spec fn is_on_shelves(pits: [Pit], id: PitId) -> Bool {
+  any pit in pits { pit.id == id and pit.is_shelved() }
+}
+
+// Whether a pit hasn't been bypassed, once the first few have been looked at.
+spec fn is_left(pits: [Pit], done: Int, id: PitId) -> Bool {
+  any at, pit in pits { pit.id == id and (at >= done or pit.is_shelved()) }
+}
+
 // What the pins say about the pits on the shelves, even by way of a pit that's off them.
 pub fn Dig.shelf_pins(self) -> List<Pin> {
   claim if @pins.is_empty() { result.is_empty() }
+  claim every pin in result {
+    is_on_shelves(@pits, pin.earlier) and is_on_shelves(@pits, pin.later)
+  }
+
+  claim every a: PitId {
+    every b: PitId {
+      if is_on_shelves(@pits, a) and is_on_shelves(@pits, b) {
+        precedes(result, a, b) == precedes(@pins, a, b)
+      }
+    }
+  }
 
   var remaining = @pins
-  for pit in @pits {
-    if not pit.is_shelved() { remaining = bypass(remaining, pit.id) }
+  for done, pit in @pits {
+    invariant every pin in remaining {
+      is_left(@pits, done, pin.earlier) and is_left(@pits, done, pin.later)
+    }
+
+    invariant respects(@pits, remaining)
+    invariant every a: PitId {
+      every b: PitId {
+        if is_left(@pits, done, a) and is_left(@pits, done, b) {
+          precedes(remaining, a, b) == precedes(@pins, a, b)
+        }
+      }
+    }
+
+    if pit.is_shelved() { continue }
+    spec before = remaining
+    remaining = bypass(remaining, pit.id)
+    proof pins.bypass_keeps_clues(before, pit.id, remaining)
   }
 
   remaining
@@ -77,8 +113,15 @@ pub fn Dig.pin_against(self, order: [PitId]) -> Pin? {
 // Whether the bottom of the shelves may be called the older end.
 pub fn Dig.is_dated(self) -> Bool {
   claim if @pins.is_empty() { not result }
+  claim result == any a in @pits {
+    any b in @pits {
+      a.is_shelved() and b.is_shelved() and precedes(@pins, a.id, b.id)
+    }
+  }
 
-  not @shelf_pins().is_empty()
+  clues = @shelf_pins()
+  proof if clues.size > 0 { pins.pinned_precedes(clues, clues[0]) }
+  not clues.is_empty()
 }
 
 // The same pits, each with its name and all its counts, under the same styles.

@@ -33,6 +33,20 @@ test "pins hold by way of a pit that's set aside" {
   expect shelf_ids(dig.arranged([2, 0])) == [0, 2]
 }
 
+test "pins hold along a run of pits that are off the shelves, but not across a fork" {
+  var dig = dig_of([[9, 1], [0, 0], [2, 8], [0, 0], [5, 5]])
+  dig.set_aside(2, true)
+  for (earlier, later) in [(4, 3), (3, 2), (1, 0), (1, 2)] {
+    expect dig.pin(Pin { earlier, later })
+  }
+
+  expect not dig.is_dated()
+
+  dig.unpin(Pin { earlier: 1, later: 2 })
+  expect dig.pin(Pin { earlier: 2, later: 1 })
+  expect dig.shelf_pins() == [Pin { earlier: 4, later: 0 }] and dig.is_dated()
+}
+
 test "a pin to a pit that's off the shelves dates nothing" {
   var dig = dig_of([[9, 1], [0, 0], [5, 5]])
   expect dig.pin(Pin { earlier: 1, later: 0 })

@@ -4,10 +4,30 @@
 import json { Json }
 import ./finds { Pit, PitId }
 
+part proofs/pins
+
 pub data Pin { earlier: PitId, later: PitId }
 pub Pin is Json
 
 pub fn Pin.touches(self, id: PitId) -> Bool { @earlier == id or @later == id }
+
+pub spec data Chain { links: List<Pin> }
+
+// Whether these are some of the pins, laid end to end from the one pit to the other.
+pub spec fn is_chain(links: [Pin], pins: [Pin], earlier: PitId, later: PitId) -> Bool {
+  links.size > 0
+    and links[0].earlier == earlier
+    and links[links.size - 1].later == later
+    and (every link in links { pins.has(link) })
+    and every at in 1..links.size { links[at - 1].later == links[at].earlier }
+}
+
+// Whether the pins put one pit before another, directly or by way of any others.
+pub spec fn precedes(pins: [Pin], earlier: PitId, later: PitId) -> Bool {
+  opaque
+
+  any chain: Chain { is_chain(chain.links, pins, earlier, later) }
+}
 
 // Whether each pin's earlier pit lies below its later one.
 pub fn respects(order: [Pit], pins: [Pin]) -> Bool {
@@ -67,41 +87,76 @@ pub fn honor(wish: [Pit], pins: [Pin]) -> List<Pit>? {
   placed
 }
 
-// If each of some pits is covered by another of them, then none of them can be the highest.
-proof fn deadlock(stuck: [Pit], wish: [Pit], order: [Pit], pins: [Pin]) {
-  require not stuck.is_empty()
-  require every pit in stuck { wish.count_of(pit) > 0 and is_covered(pit, stuck, pins) }
-  claim not (is_permutation(order, wish) and respects(order, pins))
-
-  if is_permutation(order, wish) and respects(order, pins) {
-    none_above(stuck, order, pins, order.size)
-  }
-}
-
-// By induction, none of them is in the top `depth` places.
-proof fn none_above(stuck: [Pit], order: [Pit], pins: [Pin], depth: Size) {
-  require depth <= order.size and respects(order, pins)
-  require every pit in stuck { is_covered(pit, stuck, pins) }
-  require every pit in stuck {
-    any other in order { other.id == pit.id }
-  }
-
-  claim every at in 0..depth {
-    every pit in stuck { pit.id != order[at].id }
-  }
-
-  if depth > 0 { none_above(stuck, order, pins, depth - 1) }
+// Either it's a pin that doesn't touch the pit, or it stands for two that meet there.
+pub spec fn is_left_without(id: PitId, pins: [Pin], pin: Pin) -> Bool {
+  (pins.has(pin) and pin.earlier != id and pin.later != id)
+    or (pins.has(Pin { ..pin, later: id }) and pins.has(Pin { ..pin, earlier: id }))
 }
 
 // Takes a pit out of the pins, and keeps what they imply about the others.
 pub fn bypass(pins: [Pin], id: PitId) -> List<Pin> {
+  claim every pin: Pin { result.has(pin) == is_left_without(id, pins, pin) }
+
   var kept = pins.filter(pin => not pin.touches(id))
-  for below in pins.filter(pin => pin.later == id) {
-    for above in pins.filter(pin => pin.earlier == id) {
+  arriving = pins.filter(pin => pin.later == id)
+  leaving = pins.filter(pin => pin.earlier == id)
+  for i, below in arriving {
+    invariant every pin in kept { is_left_without(id, pins, pin) }
+    invariant every pin in pins { pin.touches(id) or kept.has(pin) }
+    invariant every a in arriving[..i] {
+      every b in leaving { kept.has(Pin { ..a, later: b.later }) }
+    }
+
+    spec before = kept
+    for j, above in leaving {
+      invariant every pin in kept { is_left_without(id, pins, pin) }
+      invariant every pin in before { kept.has(pin) }
+      invariant every b in leaving[..j] { kept.has(Pin { ..below, later: b.later }) }
+
       implied = Pin { earlier: below.earlier, later: above.later }
       if not kept.has(implied) { kept.push(implied) }
     }
   }
 
   kept
+}
+
+// So no clue about two other pits is lost, and none is made up.
+pub proof fn bypass_keeps_clues(pins: [Pin], id: PitId, kept: [Pin]) {
+  require not pins.has(Pin { earlier: id, later: id })
+  require every pin: Pin { kept.has(pin) == is_left_without(id, pins, pin) }
+  claim every a: PitId {
+    every b: PitId {
+      if a != id and b != id { precedes(kept, a, b) == precedes(pins, a, b) }
+    }
+  }
+
+  prove every pin in kept { precedes(pins, pin.earlier, pin.later) } by {
+    prove kept.has(pin)
+    pinned_precedes(pins, pin)
+    pinned_precedes(pins, Pin { ..pin, later: id })
+    pinned_precedes(pins, Pin { ..pin, earlier: id })
+    chains_join(pins, pin.earlier, id, pin.later)
+  }
+
+  prove every a: PitId {
+    every b: PitId {
+      if a != id and b != id { precedes(kept, a, b) == precedes(pins, a, b) }
+    }
+  } by {
+    prove every chain: Chain {
+      if is_chain(chain.links, kept, a, b) { precedes(pins, a, b) }
+    } by {
+      implied_chain(chain.links, kept, pins, a, b)
+    }
+
+    prove every chain: Chain {
+      if is_chain(chain.links, pins, a, b) { precedes(kept, a, b) }
+    } by {
+      bypassed_chain(chain.links, pins, id, kept, a, b)
+    }
+
+    unfold precedes(kept, a, b)
+    unfold precedes(pins, a, b)
+  }
 }
