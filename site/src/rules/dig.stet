@@ -2,7 +2,11 @@
 import json { Json }
 import ./finds { Pit, PitId, Style, Ware, has_distinct_ids, has_distinct_wares, max_pits }
 import ./fit
-import ./pins { Pin, bypass, honor, precedes, respects }
+import ./pins {
+  Pin, bypass, follows, honor, is_allowed, place, precedes, respects, sinks_only_for_pins,
+}
+
+part proofs/dig
 
 pub type Dig {
   pub readonly styles: List<Style>,
@@ -56,9 +60,9 @@ spec fn is_on_shelves(pits: [Pit], id: PitId) -> Bool {
   any pit in pits { pit.id == id and pit.is_shelved() }
 }
 
-// Whether a pit hasn't been bypassed, once the first few have been looked at.
-spec fn is_left(pits: [Pit], done: Int, id: PitId) -> Bool {
-  any at, pit in pits { pit.id == id and (at >= done or pit.is_shelved()) }
+// The ids of the pits on the shelves, from the top down.
+pub spec fn shelf_order(pits: [Pit]) -> [PitId] {
+  pits.filter(pit => pit.is_shelved()).map(pit => pit.id)
 }
 
 // What the pins say about the pits on the shelves, even by way of a pit that's off them.
@@ -102,9 +106,25 @@ pub fn Dig.shelf_pins(self) -> List<Pin> {
 
 // A pin that this order of the shelves would break.
 pub fn Dig.pin_against(self, order: [PitId]) -> Pin? {
-  for pin in @shelf_pins() {
+  claim if result is some(pin) {
+    precedes(@pins, pin.earlier, pin.later)
+      and 0 <= place(order, pin.earlier) < place(order, pin.later)
+  }
+
+  claim if is_permutation(order, shelf_order(@pits)) {
+    (result is none) == is_allowed(order, @pins)
+  }
+
+  clues = @shelf_pins()
+  for pin in clues {
     (some(earlier), some(later)) = (order.find(pin.earlier), order.find(pin.later)) else continue
+    proof pins.pinned_precedes(clues, pin)
     if earlier < later { return pin }
+  }
+
+  proof if is_permutation(order, shelf_order(@pits)) {
+    names_the_shelves(order, @pits)
+    pins.suits_every_chain(order, clues)
   }
 
   none
@@ -133,9 +153,20 @@ spec fn has_same_finds(a: Dig, b: Dig) -> Bool {
 // can.
 pub fn Dig.arranged(self, order: [PitId]) -> Dig {
   claim has_same_finds(result, self) and identical(result.pins, @pins)
+  claim sinks_only_for_pins(result.pits, order, @pins)
+
+  // An order of the shelves that the pins allow is just what they're given.
+  claim if is_permutation(order, shelf_order(@pits)) and is_allowed(order, @pins) {
+    shelf_order(result.pits) == order
+  }
 
   wish = @pits.sorted_by(pit => order.find(pit.id) else -1)
   pits = honor(wish, @pins) else panic("the current order shows that the pins can be honored")
+  prove follows(wish, order)
+  proof if is_permutation(order, shelf_order(@pits)) and is_allowed(order, @pins) {
+    shelves_are_as_asked(pits, @pits, order, @pins)
+  }
+
   Dig { ..self, pits }
 }
 
@@ -163,8 +194,10 @@ pub fn Dig.pin(edit self, pin: Pin) -> Bool {
   claim every other in old @pins { @pins.has(other) }
   claim every other in @pins { other == pin or (old @pins).has(other) }
 
-  // No pit moves for a pin that the order already agrees with.
+  // No pit moves for a pin that the order already agrees with, and the stack is turned over if
+  // that's enough.
   claim if respects(old @pits, [pin]) { @pits == old @pits }
+  claim if result and respects((old @pits).reversed(), @pins) { @pits == (old @pits).reversed() }
 
   // A true clue is never turned away.
   claim if not result and has_pit(@pits, pin.earlier) and has_pit(@pits, pin.later) {

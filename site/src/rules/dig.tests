@@ -31,6 +31,15 @@ test "pins hold by way of a pit that's set aside" {
   dig.set_aside(1, true)
   expect dig.shelf_pins() == [Pin { earlier: 2, later: 0 }]
   expect shelf_ids(dig.arranged([2, 0])) == [0, 2]
+  expect dig.pin_against([2, 0]) == Pin { earlier: 2, later: 0 }
+  expect dig.pin_against([0, 2]) is none
+}
+
+test "a pit that's off the shelves makes way for any order of those that are on them" {
+  var dig = dig_of([[9, 1], [0, 0], [2, 8], [5, 5]])
+  expect dig.pin(Pin { earlier: 2, later: 1 }) and dig.pin(Pin { earlier: 1, later: 0 })
+  order = each([3, 0, 2], [0, 3, 2], [0, 2, 3])
+  expect shelf_ids(dig.arranged(order)) == order
 }
 
 test "pins hold along a run of pits that are off the shelves, but not across a fork" {

@@ -29,6 +29,35 @@ pub spec fn precedes(pins: [Pin], earlier: PitId, later: PitId) -> Bool {
   any chain: Chain { is_chain(chain.links, pins, earlier, later) }
 }
 
+// A pit that isn't named counts as above all those that are.
+pub spec fn place(asked: [PitId], id: PitId) -> Int { asked.find(id) else -1 }
+
+// Whether no pit is asked to lie above one that it precedes.
+pub spec fn is_allowed(asked: [PitId], pins: [Pin]) -> Bool {
+  every a in asked {
+    every b in asked {
+      if precedes(pins, a, b) { place(asked, a) >= place(asked, b) }
+    }
+  }
+}
+
+pub spec fn follows(order: [Pit], asked: [PitId]) -> Bool {
+  every j in 0..order.size {
+    every i in 0..j { place(asked, order[i].id) <= place(asked, order[j].id) }
+  }
+}
+
+// A pit lies below one that it was asked to be above only if it's pinned under that one, or under
+// one between them.
+pub spec fn sinks_only_for_pins(order: [Pit], asked: [PitId], pins: [Pin]) -> Bool {
+  every j in 0..order.size {
+    every i in 0..j {
+      place(asked, order[i].id) <= place(asked, order[j].id)
+        or any k in i..j { pins.has(Pin { earlier: order[j].id, later: order[k].id }) }
+    }
+  }
+}
+
 // Whether each pin's earlier pit lies below its later one.
 pub fn respects(order: [Pit], pins: [Pin]) -> Bool {
   claim result == every i in 0..order.size {
@@ -56,6 +85,9 @@ fn is_covered(pit: Pit, others: [Pit], pins: [Pin]) -> Bool {
 pub fn honor(wish: [Pit], pins: [Pin]) -> List<Pit>? {
   claim if result is some(order) { is_permutation(order, wish) and respects(order, pins) }
   claim if respects(wish, pins) { result is some(order) and order == wish }
+  claim every asked: List<PitId> {
+    if follows(wish, asked) and result is some(order) { sinks_only_for_pins(order, asked, pins) }
+  }
 
   // It gives up only when no order at all would do.
   claim if result is none {
@@ -71,6 +103,10 @@ pub fn honor(wish: [Pit], pins: [Pin]) -> List<Pit>? {
       identical(placed[..], wish[..placed.size]) and identical(waiting[..], wish[placed.size..])
     }
 
+    invariant every asked: List<PitId> {
+      if follows(wish, asked) { is_under_way(placed, waiting, asked, pins) }
+    }
+
     next = waiting.find_where(pit => not is_covered(pit, waiting, pins)) else {
       prove every order: List<Pit> {
         not (is_permutation(order, wish) and respects(order, pins))
@@ -79,6 +115,14 @@ pub fn honor(wish: [Pit], pins: [Pin]) -> List<Pit>? {
       }
 
       return none
+    }
+
+    prove every asked: List<PitId> {
+      if follows(wish, asked) {
+        is_under_way(placed + [waiting[next]], waiting.without(next), asked, pins)
+      }
+    } by {
+      place_next(placed, waiting, next, asked, pins)
     }
 
     placed.push(waiting.remove(next))

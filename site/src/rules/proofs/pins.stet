@@ -83,3 +83,86 @@ proof fn bypassed_chain(links: [Pin], pins: [Pin], id: PitId, kept: [Pin], a: Pi
     chains_join(kept, a, next, b)
   }
 }
+
+// Partway through `honor`, a pit has been passed over only while a pin held it back.
+spec fn is_under_way(placed: [Pit], waiting: [Pit], asked: [PitId], pins: [Pin]) -> Bool {
+  opaque
+
+  follows(waiting, asked) and sinks_only_for_pins(placed, asked, pins) and every pit in waiting {
+    every i in 0..placed.size {
+      place(asked, placed[i].id) <= place(asked, pit.id)
+        or (any k in i..placed.size { pins.has(Pin { earlier: pit.id, later: placed[k].id }) })
+        or any other in waiting { pins.has(Pin { earlier: pit.id, later: other.id }) }
+    }
+  }
+}
+
+proof fn place_next(placed: [Pit], waiting: [Pit], next: Size, asked: [PitId], pins: [Pin]) {
+  require is_under_way(placed, waiting, asked, pins)
+  require next < waiting.size and not is_covered(waiting[next], waiting, pins)
+  require every at in 0..next { is_covered(waiting[at], waiting, pins) }
+  claim is_under_way(placed + [waiting[next]], waiting.without(next), asked, pins)
+
+  unfold is_under_way(placed, waiting, asked, pins)
+  prove follows(waiting.without(next), asked)
+  prove sinks_only_for_pins(placed + [waiting[next]], asked, pins)
+  unfold is_under_way(placed + [waiting[next]], waiting.without(next), asked, pins)
+}
+
+// A pit that has sunk past another precedes some pit that was asked to lie at least as low.
+proof fn sunk_pit_precedes(order: [Pit], asked: [PitId], pins: [Pin], i: Size, j: Size) {
+  require sinks_only_for_pins(order, asked, pins)
+  require i < j < order.size and place(asked, order[j].id) < place(asked, order[i].id)
+  decreases j
+  claim any pit in order {
+    place(asked, pit.id) >= place(asked, order[i].id) and precedes(pins, order[j].id, pit.id)
+  }
+
+  k = i
+    + (order[i..j].find_where(pit => pins.has(Pin { earlier: order[j].id, later: pit.id })) else 0)
+  prove pins.has(Pin { earlier: order[j].id, later: order[k].id })
+  pinned_precedes(pins, Pin { earlier: order[j].id, later: order[k].id })
+  if place(asked, order[k].id) < place(asked, order[i].id) {
+    sunk_pit_precedes(order, asked, pins, i, k)
+    prove every pit in order {
+      if precedes(pins, order[k].id, pit.id) { precedes(pins, order[j].id, pit.id) }
+    } by {
+      chains_join(pins, order[j].id, order[k].id, pit.id)
+    }
+  }
+}
+
+// So if the pins allow what's asked, no pit that's named sinks at all.
+pub proof fn allowed_order_is_followed(order: [Pit], asked: [PitId], pins: [Pin]) {
+  require sinks_only_for_pins(order, asked, pins) and is_allowed(asked, pins)
+  claim every j in 0..order.size {
+    every i in 0..j {
+      if asked.has(order[j].id) { place(asked, order[i].id) <= place(asked, order[j].id) }
+    }
+  } by {
+    sunk_pit_precedes(order, asked, pins, i, j)
+  }
+}
+
+// An order that suits each pin suits every chain of them.
+pub proof fn suits_every_chain(asked: [PitId], pins: [Pin]) {
+  require every pin in pins { place(asked, pin.earlier) >= place(asked, pin.later) }
+  claim every a in asked {
+    every b in asked {
+      if precedes(pins, a, b) { place(asked, a) >= place(asked, b) }
+    }
+  } by {
+    prove every chain: Chain { not is_chain(chain.links, pins, a, b) } by {
+      suits_chain(chain.links, asked, pins, a, b)
+    }
+  }
+}
+
+proof fn suits_chain(links: [Pin], asked: [PitId], pins: [Pin], a: PitId, b: PitId) {
+  require every pin in pins { place(asked, pin.earlier) >= place(asked, pin.later) }
+  require is_chain(links, pins, a, b)
+  decreases links.size
+  claim place(asked, a) >= place(asked, b)
+
+  if links.size > 1 { suits_chain(links[1..], asked, pins, links[0].later, b) }
+}
