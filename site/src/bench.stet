@@ -2,6 +2,8 @@
 import storage
 import extra/undo
 import ./rules/dig { Dig }
+import ./rules/finds { PitId, naming_problem }
+import ./rules/pins { Pin }
 import ./samples { Sample, Study }
 
 const day_book_length = 40
@@ -32,8 +34,50 @@ pub live can_redo = @history.can_redo()
 
 pub fn set_sorting(is_on: Bool) { @is_sorting = is_on }
 
+// Each kind of change has a function here, which starts from the dig that's on the bench.
+
+// Makes an automatic move, or returns false if it wouldn't improve the fit.
+pub fn improve(order: [PitId], what: Str) -> Bool {
+  var changed = @dig
+  if not changed.improve(order) { return false }
+  record(changed, what)
+  true
+}
+
+pub fn arrange(order: [PitId], what: Str) { change(@dig.arranged(order), what) }
+
+// Returns false if the pin is refused.
+pub fn pin(clue: Pin, what: Str) -> Bool {
+  var changed = @dig
+  if not changed.pin(clue) { return false }
+  change(changed, what)
+  true
+}
+
+pub fn unpin(clue: Pin, what: Str) {
+  var changed = @dig
+  changed.unpin(clue)
+  change(changed, what)
+}
+
+pub fn set_aside(id: PitId, is_aside: Bool, what: Str) {
+  var changed = @dig
+  changed.set_aside(id, is_aside)
+  change(changed, what)
+}
+
+// Changes the table of counts. Returns the reason if that would leave a name blank or used twice.
+pub fn enter(what: Str, make_change: fn(edit Dig)) -> Text? {
+  var changed = @dig
+  make_change(edit changed)
+  problem = naming_problem(changed.pits.map(pit => pit.name), "pit")
+    else naming_problem(changed.styles.map(style => style.name), "style")
+  if problem is none { change(changed, what) }
+  problem
+}
+
 // Puts a changed dig on the bench, as one step that can be undone.
-pub fn record(take changed: Dig, what: Str) {
+fn record(take changed: Dig, what: Str) {
   if changed == @dig { return }
   @history.record(@work)
   @work.study.dig = changed
@@ -43,7 +87,7 @@ pub fn record(take changed: Dig, what: Str) {
 }
 
 // A change of the student's own pauses the sorting, so that she sees what it did.
-pub fn change(take changed: Dig, what: Str) {
+fn change(take changed: Dig, what: Str) {
   @is_sorting = false
   record(changed, what)
 }

@@ -3,15 +3,10 @@ import unicode
 import widgets/toasts
 import ./bench
 import ./rules/dig { Dig }
-import ./rules/finds { Pit, PitId, Style, naming_problem }
+import ./rules/finds { Pit, PitId, Style }
 
-// Every entry comes through here, so that a name is never left blank or used twice.
 fn enter(what: Str, make_change: fn(edit Dig)) {
-  var changed = bench.dig
-  make_change(edit changed)
-  problem = naming_problem(changed.pits.map(pit => pit.name), "pit")
-    else naming_problem(changed.styles.map(style => style.name), "style")
-  if problem is some(why) { toasts.show(why, kind: :warning) } else { bench.change(changed, what) }
+  if bench.enter(what, make_change) is some(why) { toasts.show(why, kind: :warning) }
 }
 
 pub fn correct(pits: [Pit]) {

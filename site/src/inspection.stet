@@ -28,9 +28,8 @@ pub fn look_at(id: PitId) {
 pub fn look_away() { @inspected = none }
 
 pub fn set_aside(id: PitId, is_aside: Bool) {
-  var dig = bench.dig
-  dig.set_aside(id, is_aside)
-  name = dig.name_of(id)
-  bench.change(dig, if is_aside { "You set {name} aside" } else { "You put {name} back" })
+  name = bench.dig.name_of(id)
+  what = if is_aside { "You set {name} aside" } else { "You put {name} back" }
+  bench.set_aside(id, is_aside, what)
   look_away()
 }

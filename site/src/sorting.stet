@@ -22,10 +22,7 @@ task keep_sorting {
 // Returns false if there's no move to keep.
 pub fn make_one_move() -> ignorable Bool {
   next = @proposal else return false
-  var dig = bench.dig
-  if not dig.improve(next.order) { return false }
-  bench.record(dig, describe(next.change))
-  true
+  bench.improve(next.order, describe(next.change))
 }
 
 fn describe(change: Change) -> Text {
@@ -40,11 +37,11 @@ fn describe(change: Change) -> Text {
 pub fn jumble() {
   var rng = random.new(Random.bytes(8).load_le64(0)), order = copy bench.order
   rng.shuffle(edit order)
-  bench.change(bench.dig.arranged(order), "You jumbled the shelves")
+  bench.arrange(order, "You jumbled the shelves")
 }
 
 pub fn turn_over() {
-  bench.change(bench.dig.arranged(bench.order.reversed()), "You turned the stack over")
+  bench.arrange(bench.order.reversed(), "You turned the stack over")
 }
 
 pub fn move_by_hand(move: sortable.Move<PitId>) {
@@ -56,5 +53,5 @@ pub fn move_by_hand(move: sortable.Move<PitId>) {
     return
   }
 
-  bench.change(bench.dig.arranged(order), "You moved {bench.dig.name_of(move.id)}")
+  bench.arrange(order, "You moved {bench.dig.name_of(move.id)}")
 }

@@ -13,20 +13,14 @@ fn try_to_pin(pin: Pin) -> Text? {
   if pin.earlier == pin.later { return "Choose two different pits." }
   if bench.dig.pins.has(pin) { return "That pair is already pinned." }
 
-  var dig = bench.dig
-  if not dig.pin(pin) {
+  if not bench.pin(pin, "You pinned {sentence(pin)}") {
     return "Your pins already put {sentence(Pin { earlier: pin.later, later: pin.earlier })}."
   }
 
-  bench.change(dig, "You pinned {sentence(pin)}")
   none
 }
 
-fn unpin(pin: Pin) {
-  var dig = bench.dig
-  dig.unpin(pin)
-  bench.change(dig, "You unpinned {sentence(pin)}")
-}
+fn unpin(pin: Pin) { bench.unpin(pin, "You unpinned {sentence(pin)}") }
 
 pub view PinPanel() {
   <section class="panel" aria-label="Dating clues" tabindex="-1">
