@@ -5,7 +5,10 @@ import widgets/toasts
 import widgets/tooltips
 import ./bench
 import ./inspection
+import ./sorting
+import ./views/cabinet
 import ./views/closer_look { CloserLook }
+import ./views/counts
 import ./views/dig_menu { DigMenu }
 import ./views/fit_panel { FitPanel }
 import ./views/help { Help }
@@ -14,6 +17,39 @@ import ./views/pin_panel { PinPanel }
 import ./views/pottery { Patterns }
 import ./views/toolbar { UndoButtons }
 import ./views/workspace { Workspace }
+
+// These claims cover every handler and task, including one that's added later.
+
+// Short of opening another dig, Undo and Redo, the dig changes only by way of six functions. Each
+// claims what it leaves alone, and any that's added here needs such a claim too.
+claim never uses Storage.set except [bench.save]
+claim never uses bench.save except [bench.record, bench.open, bench.step_back, bench.step_forward]
+
+claim never uses bench.record except [
+  bench.improve,
+  bench.arrange,
+  bench.pin,
+  bench.unpin,
+  bench.set_aside,
+  bench.enter,
+]
+
+claim never uses bench.step_back except [run, UndoButtons]
+claim never uses bench.step_forward except [run, UndoButtons]
+
+// Only the table changes a count, and only the Dig menu replaces the dig.
+claim never uses bench.enter except [counts.Counts]
+claim never uses bench.open except [DigMenu]
+
+// A pin comes from her form, and is unpinned by its own button.
+claim never uses bench.pin except [pin_panel.PinForm]
+claim never uses bench.unpin except [pin_panel.PinRow]
+
+// These moves are her own too. Any other code has only `bench.improve`, which has to better the
+// fit.
+claim never uses bench.arrange except [sorting.jumble, sorting.turn_over, sorting.move_by_hand]
+claim never uses bench.arrange except [toolbar.Toolbar, cabinet.Cabinet]
+claim never uses bench.set_aside except [CloserLook, loose_panel.UnshelvedPit]
 
 type Shortcut = undo | redo
 

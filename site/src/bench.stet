@@ -1,7 +1,8 @@
 // The page's state: the dig that's on the workbench, and what has been done to it.
 import storage
 import extra/undo
-import ./rules/dig { Dig }
+import ./rules/dig { Dig, differs_by_standing, has_same_finds }
+import ./rules/edits { Edit, pins_after }
 import ./rules/finds { PitId, naming_problem }
 import ./rules/pins { Pin }
 import ./samples { Sample, Study }
@@ -34,42 +35,84 @@ pub live can_redo = @history.can_redo()
 
 pub fn set_sorting(is_on: Bool) { @is_sorting = is_on }
 
-// Each kind of change has a function here, which starts from the dig that's on the bench.
+// Each kind of change has a function below, which starts from this. A proof can't follow a var, so
+// it's by this call that their claims know what was on the bench.
+fn current() -> Dig { @dig }
 
 // Makes an automatic move, or returns false if it wouldn't improve the fit.
 pub fn improve(order: [PitId], what: Str) -> Bool {
-  var changed = @dig
+  claim never uses save except [record]
+  claim result == (record called)
+  claim before record(now, _) {
+    last current returned was
+      and has_same_finds(now, was)
+      and now.pins == was.pins
+      and now.climb() < was.climb()
+      and now.score() >= was.score()
+  }
+
+  var changed = current()
   if not changed.improve(order) { return false }
   record(changed, what)
   true
 }
 
-pub fn arrange(order: [PitId], what: Str) { change(@dig.arranged(order), what) }
+pub fn arrange(order: [PitId], what: Str) {
+  claim record called
+  claim before record(now, _) {
+    last current returned was
+      and has_same_finds(now, was)
+      and now.pins == was.pins
+      and now == was.arranged(order)
+  }
+
+  change(current().arranged(order), what)
+}
 
 // Returns false if the pin is refused.
 pub fn pin(clue: Pin, what: Str) -> Bool {
-  var changed = @dig
+  claim result == (record called)
+  claim before record(now, _) {
+    last current returned was and has_same_finds(now, was) and every other: Pin {
+      now.pins.has(other) == (was.pins.has(other) or other == clue)
+    }
+  }
+
+  var changed = current()
   if not changed.pin(clue) { return false }
   change(changed, what)
   true
 }
 
 pub fn unpin(clue: Pin, what: Str) {
-  var changed = @dig
+  claim before record(now, _) {
+    last current returned was
+      and has_same_finds(now, was)
+      and now.pins == was.pins.filter(other => other != clue)
+  }
+
+  var changed = current()
   changed.unpin(clue)
   change(changed, what)
 }
 
 pub fn set_aside(id: PitId, is_aside: Bool, what: Str) {
-  var changed = @dig
+  claim before record(now, _) {
+    last current returned was and differs_by_standing(now, was, id, is_aside)
+  }
+
+  var changed = current()
   changed.set_aside(id, is_aside)
   change(changed, what)
 }
 
 // Changes the table of counts. Returns the reason if that would leave a name blank or used twice.
-pub fn enter(what: Str, make_change: fn(edit Dig)) -> Text? {
-  var changed = @dig
-  make_change(edit changed)
+pub fn enter(asked: Edit, what: Str) -> Text? {
+  claim before record(now, _) {
+    last current returned was and now.pins == pins_after(asked, was.pins)
+  }
+
+  changed = asked.applied_to(current())
   problem = naming_problem(changed.pits.map(pit => pit.name), "pit")
     else naming_problem(changed.styles.map(style => style.name), "style")
   if problem is none { change(changed, what) }

@@ -15,12 +15,16 @@ pub live is_settled = @proposal is none
 task keep_sorting {
   run while bench.is_sorting
 
+  claim never uses bench.save except [bench.improve]
+
   while make_one_move() { await sleep(pause) }
   bench.set_sorting(false)
 }
 
 // Returns false if there's no move to keep.
 pub fn make_one_move() -> ignorable Bool {
+  claim never uses bench.save except [bench.improve]
+
   next = @proposal else return false
   bench.improve(next.order, describe(next.change))
 }

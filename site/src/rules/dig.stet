@@ -145,7 +145,7 @@ pub fn Dig.is_dated(self) -> Bool {
 }
 
 // The same pits, each with its name and all its counts, under the same styles.
-spec fn has_same_finds(a: Dig, b: Dig) -> Bool {
+pub spec fn has_same_finds(a: Dig, b: Dig) -> Bool {
   is_permutation(a.pits, b.pits) and identical(a.styles, b.styles)
 }
 
@@ -225,12 +225,16 @@ pub fn Dig.unpin(edit self, pin: Pin) {
   @pins.retain(other => other != pin)
 }
 
+// That one pit is set aside or put back, and nothing else differs.
+pub spec fn differs_by_standing(now: Dig, was: Dig, id: PitId, is_aside: Bool) -> Bool {
+  identical(now.styles, was.styles)
+    and identical(now.pins, was.pins)
+    and now.pits == was.pits.map(pit => if pit.id == id { Pit { ..pit, is_aside } } else { pit })
+}
+
 pub fn Dig.set_aside(edit self, id: PitId, is_aside: Bool) {
   claim @pits.size == old @pits.size and identical(@pins, old @pins)
-  claim identical(@styles, old @styles)
-  claim every at, was in old @pits {
-    @pits[at] == if was.id == id { Pit { ..was, is_aside } } else { was }
-  }
+  claim differs_by_standing(self, old self, id, is_aside)
 
   at = @pits.find_where(pit => pit.id == id) else return
   @pits[at].is_aside = is_aside

@@ -1,0 +1,33 @@
+// The changes that can be made in the table of counts.
+import ./dig { Dig }
+import ./finds { Pit, PitId, Ware }
+import ./pins { Pin }
+
+pub type Edit =
+  | correct(List<Pit>)
+  | add_pit
+  | remove_pit(PitId)
+  | add_style
+  | rename_style(Ware, Text)
+  | remove_style(Ware)
+
+// No edit adds a pin, and a pin goes only with one of its pits.
+pub spec fn pins_after(change: Edit, clues: [Pin]) -> [Pin] {
+  :remove_pit(id) = change else return clues
+  clues.filter(pin => pin.earlier != id and pin.later != id)
+}
+
+pub fn Edit.applied_to(self, take dig: Dig) -> Dig {
+  claim result.pins == pins_after(self, dig.pins)
+
+  match self {
+    :correct(pits) => for pit in pits { dig.correct(pit) }
+    :add_pit => dig.add_pit()
+    :remove_pit(id) => dig.remove_pit(id)
+    :add_style => dig.add_style()
+    :rename_style(ware, name) => dig.rename_style(ware, name)
+    :remove_style(ware) => dig.remove_style(ware)
+  }
+
+  dig
+}
