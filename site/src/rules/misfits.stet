@@ -24,15 +24,19 @@ pub fn find(shelved: [Pit], style_count: Size) -> List<Misfit> {
 // can hide each other, so neighbors are tried in pairs too, and share the blame.
 fn worst_of(pits: [Pit], style_count: Size) -> List<Misfit>? {
   columns = List.filled_by(style_count, style => column(pits, style))
-  var worst: List<Misfit>? = none, most = tolerance
+  var worst: List<Misfit>? = none, most = 2 * tolerance
   for length in [2, 1] {
     for start in 0..=pits.size - length {
       strains = columns.map(shares => relief(shares, start, start + length))
-      strain = strains.sum() / length
-      if strain <= most { continue }
+      saved = strains.sum()
+
+      // Halving what a pair saves would round it down, so a single pit's is doubled instead.
+      weight = if length == 1 { 2 * saved } else { saved }
+      if weight <= most { continue }
+      strain = saved / length
       style = try strains.find(try strains.max())
       worst = pits[start..start + length].map(pit => Misfit { id: pit.id, strain, style })
-      most = strain
+      most = weight
     }
   }
 

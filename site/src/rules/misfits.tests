@@ -26,3 +26,23 @@ test "twin misfits don't hide each other" {
   found = misfits_of([[9, 1], [5, 5], [5, 5], [5, 5], [8, 2], [8, 2], [4, 6], [3, 7], [1, 9]])
   expect found.map(misfit => misfit.id) == [4, 5]
 }
+
+fn misfits_among_twins(twin: List<Count>) -> List<PitId> {
+  rows: List<List<Count>> = [
+    [8, 2, 0],
+    [7, 3, 0],
+    [5, 5, 0],
+    [5, 5, 0],
+    [5, 5, 0],
+    twin,
+    twin,
+    [4, 6, 0],
+    [1, 9, 0],
+  ]
+  misfits_of(rows).map(misfit => misfit.id)
+}
+
+test "two neighbors are tolerated at twenty points, and not at a hundredth more" {
+  expect misfits_among_twins([6000, 4000, 0]).is_empty()
+  expect misfits_among_twins([6000, 3999, 1]) == [5, 6]
+}
