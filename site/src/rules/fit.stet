@@ -25,13 +25,21 @@ spec fn has_dip(shares: [Int]) -> Bool {
 }
 
 // Every rise along a column, starting from nothing.
-pub spec fn rises(shares: [Int]) -> Int {
+spec fn rises(shares: [Int]) -> Int {
   last = shares.last() else return 0
   above = shares[..shares.size - 1]
   rises(above) + max(0, last - (above.last() else 0))
 }
 
-pub spec fn highest(shares: [Int]) -> Int { shares.max() else 0 }
+spec fn highest(shares: [Int]) -> Int {
+  claim result >= 0 and every share in shares { share <= result }
+  claim result == 0 or any share in shares { share == result }
+
+  last = shares.last() else return 0
+  max(highest(shares[..shares.size - 1]), last)
+}
+
+pub spec fn exact_wobble(shares: [Int]) -> Int { rises(shares) - highest(shares) }
 
 pub spec fn all_rises(pits: [Pit], style_count: Int) -> Int {
   range_list(0, style_count).sum(style => rises(exact_column(pits, style)))
@@ -72,10 +80,18 @@ pub fn climb(shares: [Share]) -> Int {
   total
 }
 
-pub fn peak(shares: [Share]) -> Share { shares.max() else 0 }
+pub fn peak(shares: [Share]) -> Share {
+  claim result == highest(shares)
+
+  shares.max() else 0
+}
 
 // The climbing that a spindle wouldn't have needed.
-pub fn wobble(shares: [Share]) -> Int { climb(shares) - peak(shares) }
+pub fn wobble(shares: [Share]) -> Int {
+  claim result == exact_wobble(shares)
+
+  climb(shares) - peak(shares)
+}
 
 // The peaks are the same in every order, so the order with less climbing has the better fit.
 pub fn total_climb(pits: [Pit], style_count: Size) -> Int {

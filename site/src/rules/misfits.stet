@@ -1,6 +1,8 @@
 // Finds the pits that spoil the spindles.
-import ./finds { Pit, PitId, Share, column, whole }
+import ./finds { Pit, PitId, Share, column, exact_column, whole }
 import ./fit
+
+part proofs/misfits
 
 // Chance alone seldom makes a fair-sized pit add more wobble than this.
 pub const tolerance = whole / 10
@@ -8,11 +10,49 @@ pub const tolerance = whole / 10
 // `style` is the one that the pit spoils most.
 pub data Misfit { key id: PitId, strain: Int, style: Int }
 
+// The needless climbing that's saved by leaving out the pits from `start` up to `end`.
+spec fn saving(pits: [Pit], style_count: Size, start: Int, end: Int) -> Int {
+  require 0 <= start <= end <= pits.size
+
+  range_list(0, style_count).sum(style => exact_relief(exact_column(pits, style), start, end))
+}
+
+spec fn exact_relief(shares: [Int], start: Int, end: Int) -> Int {
+  require 0 <= start <= end <= shares.size
+
+  fit.exact_wobble(shares) - fit.exact_wobble(shares[..start] + shares[end..])
+}
+
+// Whether this pit, or these neighbors, would save more than the tolerance each.
+spec fn fits_badly(pits: [Pit], style_count: Size, start: Int, length: Int) -> Bool {
+  0 <= start
+    and 1 <= length <= 2
+    and start + length <= pits.size
+    and saving(pits, style_count, start, start + length) > tolerance * length
+}
+
+spec fn is_snug(pits: [Pit], style_count: Size) -> Bool {
+  every at in 0..pits.size {
+    not fits_badly(pits, style_count, at, 1) and not fits_badly(pits, style_count, at, 2)
+  }
+}
+
+spec fn others(pits: [Pit], loose: [Misfit]) -> [Pit] {
+  pits.filter(pit => not loose.any(misfit => misfit.id == pit.id))
+}
+
 // Lists the worst first. Each is left out before the next is looked for, so that a pit isn't blamed
 // for lying beside a bad one.
 pub fn find(shelved: [Pit], style_count: Size) -> List<Misfit> {
+  claim result.is_empty() == is_snug(shelved, style_count)
+  claim is_snug(others(shelved, result), style_count)
+
   var found = List<Misfit>(), remaining: List<Pit> = shelved
   while worst_of(remaining, style_count) is some(worst) {
+    invariant remaining == others(shelved, found)
+    invariant found.is_empty() or not is_snug(shelved, style_count)
+
+    proof left_out_in_turn(shelved, found, worst)
     remaining.retain(pit => not worst.any(misfit => misfit.id == pit.id))
     found.append(worst)
   }
@@ -20,15 +60,32 @@ pub fn find(shelved: [Pit], style_count: Size) -> List<Misfit> {
   found
 }
 
+spec fn are_to_blame(loose: [Misfit], pits: [Pit], style_count: Size) -> Bool {
+  any start in 0..pits.size {
+    fits_badly(pits, style_count, start, loose.size)
+      and every at, misfit in loose { misfit.id == pits[start + at].id }
+  }
+}
+
 // The pit whose removal would take away the most wobble, if that's over the tolerance. Two bad pits
 // can hide each other, so neighbors are tried in pairs too, and share the blame.
 fn worst_of(pits: [Pit], style_count: Size) -> List<Misfit>? {
+  claim (result is none) == is_snug(pits, style_count)
+  claim if result is some(loose) { are_to_blame(loose, pits, style_count) }
+
   columns = List.filled_by(style_count, style => column(pits, style))
   var worst: List<Misfit>? = none, most = 2 * tolerance
-  for length in [2, 1] {
-    for start in 0..=pits.size - length {
+  for length in reverse 1..3 {
+    invariant is_sound(worst, most, pits, style_count)
+    invariant worst is not none or is_snug_so_far(pits, style_count, length - 1, 0)
+
+    for start in 0..pits.size - length + 1 {
+      invariant is_sound(worst, most, pits, style_count)
+      invariant worst is not none or is_snug_so_far(pits, style_count, length, start)
+
       strains = columns.map(shares => relief(shares, start, start + length))
       saved = strains.sum()
+      prove saved == saving(pits, style_count, start, start + length)
 
       // Halving what a pair saves would round it down, so a single pit's is doubled instead.
       weight = if length == 1 { 2 * saved } else { saved }
@@ -45,5 +102,8 @@ fn worst_of(pits: [Pit], style_count: Size) -> List<Misfit>? {
 
 // How much less a column would wobble without the shares from `start` up to `end`.
 fn relief(shares: [Share], start: Int, end: Int) -> Int {
+  require 0 <= start <= end <= shares.size
+  claim result == exact_relief(shares, start, end)
+
   fit.wobble(shares) - fit.wobble(shares[..start] + shares[end..])
 }

@@ -1,3 +1,4 @@
+import random
 import ./finds { Count }
 import ./helpers { dig_of }
 
@@ -45,4 +46,57 @@ fn misfits_among_twins(twin: List<Count>) -> List<PitId> {
 test "two neighbors are tolerated at twenty points, and not at a hundredth more" {
   expect misfits_among_twins([6000, 4000, 0]).is_empty()
   expect misfits_among_twins([6000, 3999, 1]) == [5, 6]
+}
+
+// What follows is README.md's rule, worked out the slow way. It shares no code with the page.
+
+fn needless_climbing(pits: [Pit], style: Int) -> Int {
+  shares =
+    [0] + pits.map(pit => Int(pit.counts[style]) * 10_000 / pit.counts.sum(count => Int(count)))
+  var climbed = 0
+  for at in 1..shares.size { climbed += max(0, shares[at] - shares[at - 1]) }
+  climbed - (shares.max() else 0)
+}
+
+data Trial { left_out: List<Pit>, saved: List<Int> }
+
+fn slow_misfits(pits: [Pit], style_count: Size) -> List<Misfit> {
+  var trials = List<Trial>()
+  for start in 0..pits.size {
+    for end in start + 1..=min(start + 2, pits.size) {
+      rest = pits[..start] + pits[end..]
+      saved = List.filled_by(
+        style_count,
+        style => needless_climbing(pits, style) - needless_climbing(rest, style),
+      )
+      if saved.sum() > 1000 * (end - start) {
+        trials.push(Trial { left_out: pits[start..end], saved })
+      }
+    }
+  }
+
+  // In a tie a pair goes before a single pit, and a higher one before a lower.
+  worst =
+    trials.min_by(it => (-2 * it.saved.sum() / it.left_out.size, -it.left_out.size)) else return []
+  strain = worst.saved.sum() / worst.left_out.size
+  style =
+    worst.saved.find_where(saved => saved == worst.saved.max()) else panic("it saved something")
+  worst.left_out.map(pit => Misfit { id: pit.id, strain, style })
+    + slow_misfits(pits.filter(pit => not worst.left_out.has(pit)), style_count)
+}
+
+test "on random tables, the same pits come loose as by the slow way, in the same order" (
+  seed: u32,
+) {
+  var rng = random.new(seed)
+  (pit_count, style_count) = (Size(rng.below(13)), Size(1 + rng.below(6)))
+
+  // Tiny counts make ties, and similar ones come near the tolerance.
+  for (least, spread) in [(0, 3), (0, 100), (20, 12)] {
+    rows = List.filled_by(
+      pit_count,
+      _ => List.filled_by(style_count, _ => Count(least + rng.below(spread))),
+    )
+    expect misfits_of(rows) == slow_misfits(dig_of(rows).shelved(), style_count)
+  }
 }
