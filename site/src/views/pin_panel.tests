@@ -65,3 +65,22 @@ test "a half-filled form outlasts the sorting" {
   tab.click("Pin")
   expect tab.texts(css(".pins li")) == ["Kiln before Well"]
 }
+
+test "pins that pass through a pit that's set aside still date the ends, and stop a drag" {
+  tab = open_tab("/")
+  pin_pair(tab, "Threshold", "Old Ford")
+  pin_pair(tab, "Old Ford", "Kiln")
+  tab.click("Look at Old Ford")
+  tab.click("Set it aside")
+  expect tab.texts(css(".end-label")) == ["Younger", "Older"]
+  expect tab.attribute(css(".heads"), "d") == "M10,21 h0 M10,63 h0"
+  before = shelves(tab)
+  tab.drag("Move Kiln", "Move Hearth")
+  expect shelves(tab) == before
+  expect tab.is_visible("Threshold is pinned before Kiln, so it has to stay below it.")
+
+  tab.click("Unpin Old Ford before Kiln")
+  expect tab.texts(css(".end-label")) == ["Undated end", "Undated end"]
+  expect tab.is_visible("These pins don't link two pits on the shelves, so they date neither end.")
+  expect tab.count(css(".heads")) == 0 and tab.is_enabled("Turn over")
+}
