@@ -154,6 +154,14 @@ pub fn step_forward() {
 
 fn save() { @saved.set(@work.study) }
 
+// The news of another tab's change takes a moment, so this looks for one. Returns true if it found
+// one, and has followed it.
+pub fn catch_up() -> Bool {
+  known = copy @work.study
+  @saved.read_again()
+  @work.study != known
+}
+
 // The history goes, or Undo would erase the other tab's work.
 fn follow_other_tab() {
   @is_sorting = false

@@ -25,6 +25,8 @@ task keep_sorting {
 pub fn make_one_move() -> ignorable Bool {
   claim never uses bench.save except [bench.improve]
 
+  // She may be at work in another tab while this one sorts.
+  if bench.catch_up() { return false }
   next = @proposal else return false
   bench.improve(next.order, describe(next.change))
 }

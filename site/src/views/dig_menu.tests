@@ -72,6 +72,26 @@ test "a tab that's sorting gives way to a pin from another" {
   expect shelves(first) == shelves(second)
 }
 
+test "an automatic move doesn't save over a pin that this tab hasn't heard of yet" {
+  other = open_tab("/", browser: "other")
+  pin_pair(other, "Kiln", "Well")
+  tab = open_tab("/")
+  tab.click("Sort the shelves")
+  tab.store(:local, "study", other.stored(:local, "study"), is_heard: false)
+  wait(5s)
+  expect tab.texts(css(".pins li")) == ["Kiln before Well"] and shelves(tab) == shelves(other)
+  expect tab.stored(:local, "study") == other.stored(:local, "study")
+}
+
+test "sorting keeps a pin that couldn't be saved" {
+  tab = open_tab("/")
+  tab.click("One move")
+  tab.set_storage_full(true)
+  pin_pair(tab, "Kiln", "Well")
+  sort_fully(tab)
+  expect tab.texts(css(".pins li")) == ["Kiln before Well"] and score(tab) == "94.1%"
+}
+
 test "saved text that can't be read gives way to the sample" {
   tab = open_tab("/")
   tab.store(:local, "study", "[1, 2")
