@@ -1,5 +1,7 @@
 import test_tabs { css, open_tab, wait }
-import ./helpers { cell, pin_pair, shelves, sort_fully, type_in_cell }
+import ./helpers {
+  cell, choose_from_digs, import_table, pin_pair, shelves, sort_fully, type_in_cell,
+}
 
 with test_tabs
 
@@ -108,4 +110,19 @@ test "with every style removed the shelves are bare, and styles can be added up 
   type_in_cell(tab, 1, 13, "5")
   tab.click("Shelves")
   expect tab.name_of(css(".finds")) == "5 Style 12"
+}
+
+test "after a sort and with a style removed, a count goes to its own pit and style alone" {
+  tab = open_tab("/")
+  import_table(tab, "Pit,Plain,Painted,Glazed\nNorth,9,1,1\nSouth,2,1,8\nMidden,5,1,5")
+  sort_fully(tab)
+  tab.click("Look at South")
+  tab.click("Set it aside")
+  tab.click("Counts")
+  tab.click("Remove the style Painted")
+  type_in_cell(tab, 1, 3, "70")
+  expect tab.texts(css(".unshelved strong")) == ["South"]
+  choose_from_digs(tab, "Download the counts, in order")
+  expect tab.downloads()[0].body.utf8()
+    == "\u{feff}Pit,Plain,Glazed\r\nSouth,2,70\r\nMidden,5,5\r\nNorth,9,1\r\n"
 }

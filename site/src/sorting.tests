@@ -1,6 +1,6 @@
 // The fits here were worked out separately, from the sample's counts.
 import test_tabs { css, open_tab, wait }
-import ./helpers { score, shelves, sort_fully }
+import ./helpers { import_table, score, shelves, sort_fully }
 
 with test_tabs
 
@@ -90,4 +90,14 @@ test "during a drag, the spindles show what the drop will do" {
   during = tab.attribute(spindle, "d")
   tab.press("space")
   expect during != before and tab.attribute(spindle, "d") == during
+}
+
+test "Undo goes back 200 changes, and no further" {
+  set_time_limit(240s)
+  tab = open_tab("/")
+  import_table(tab, "Pit,Plain\nNorth,1\nSouth,2")
+  for _ in 0..201 { tab.click("Turn over") }
+  for _ in 0..200 { tab.press("ctrl+z") }
+  expect shelves(tab) == ["South", "North"] and tab.is_disabled("Undo")
+  expect tab.count(css(".day-book li")) == 2
 }
