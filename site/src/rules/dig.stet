@@ -87,6 +87,8 @@ pub fn Dig.shelf_pins(self) -> List<Pin> {
     }
 
     invariant respects(@pits, remaining)
+
+    // Of the pits that are left, the remaining pins say just what all the pins did.
     invariant every a: PitId {
       every b: PitId {
         if is_left(@pits, done, a) and is_left(@pits, done, b) {
@@ -122,10 +124,7 @@ pub fn Dig.pin_against(self, order: [PitId]) -> Pin? {
     if earlier < later { return pin }
   }
 
-  proof if is_permutation(order, shelf_order(@pits)) {
-    names_the_shelves(order, @pits)
-    pins.suits_every_chain(order, clues)
-  }
+  proof if is_permutation(order, shelf_order(@pits)) { pins.suits_every_chain(order, clues) }
 
   none
 }
@@ -163,6 +162,9 @@ pub fn Dig.arranged(self, order: [PitId]) -> Dig {
   wish = @pits.sorted_by(pit => order.find(pit.id) else -1)
   pits = honor(wish, @pins) else panic("the current order shows that the pins can be honored")
   prove follows(wish, order)
+
+  // Without this step, the proof takes a long search.
+  proof permutation_distinct(pits, @pits, pit => pit.id)
   proof if is_permutation(order, shelf_order(@pits)) and is_allowed(order, @pins) {
     shelves_are_as_asked(pits, @pits, order, @pins)
   }

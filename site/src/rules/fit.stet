@@ -128,5 +128,4 @@ pub proof fn less_climb_scores_no_worse(better: [Pit], worse: [Pit], style_count
 
   same_peaks(better, worse, style_count)
   climbs_cover_peaks(better, style_count)
-  prove exact_score(better, style_count) >= exact_score(worse, style_count)
 }

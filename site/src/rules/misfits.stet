@@ -80,7 +80,6 @@ fn worst_of(pits: [Pit], style_count: Size) -> List<Misfit>? {
     invariant worst is not none or is_snug_so_far(pits, style_count, length - 1, 0)
 
     for start in 0..pits.size - length + 1 {
-      invariant is_sound(worst, most, pits, style_count)
       invariant worst is not none or is_snug_so_far(pits, style_count, length, start)
 
       strains = columns.map(shares => relief(shares, start, start + length))

@@ -151,10 +151,7 @@ pub fn bypass(pins: [Pin], id: PitId) -> List<Pin> {
       every b in leaving { kept.has(Pin { ..a, later: b.later }) }
     }
 
-    spec before = kept
     for j, above in leaving {
-      invariant every pin in kept { is_left_without(id, pins, pin) }
-      invariant every pin in before { kept.has(pin) }
       invariant every b in leaving[..j] { kept.has(Pin { ..below, later: b.later }) }
 
       implied = Pin { earlier: below.earlier, later: above.later }
@@ -175,6 +172,7 @@ pub proof fn bypass_keeps_clues(pins: [Pin], id: PitId, kept: [Pin]) {
     }
   }
 
+  // A pin that's kept is a chain of one link, or of two that meet at the pit.
   prove every pin in kept { precedes(pins, pin.earlier, pin.later) } by {
     prove kept.has(pin)
     pinned_precedes(pins, pin)
@@ -199,8 +197,5 @@ pub proof fn bypass_keeps_clues(pins: [Pin], id: PitId, kept: [Pin]) {
     } by {
       bypassed_chain(chain.links, pins, id, kept, a, b)
     }
-
-    unfold precedes(kept, a, b)
-    unfold precedes(pins, a, b)
   }
 }

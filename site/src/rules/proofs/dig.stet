@@ -5,11 +5,6 @@ spec fn is_left(pits: [Pit], done: Int, id: PitId) -> Bool {
   any at, pit in pits { pit.id == id and (at >= done or pit.is_shelved()) }
 }
 
-proof fn names_the_shelves(order: [PitId], pits: [Pit]) {
-  require is_permutation(order, shelf_order(pits))
-  claim every id: PitId { order.has(id) == is_on_shelves(pits, id) }
-}
-
 proof fn shelves_are_as_asked(after: [Pit], before: [Pit], order: [PitId], clues: [Pin]) {
   require is_permutation(after, before) and has_distinct_ids(before)
   require is_permutation(order, shelf_order(before))
@@ -18,7 +13,6 @@ proof fn shelves_are_as_asked(after: [Pit], before: [Pit], order: [PitId], clues
 
   shelved = after.filter(pit => pit.is_shelved())
   prove is_permutation(order, shelf_order(after))
-  names_the_shelves(order, after)
   pins.allowed_order_is_followed(after, order, clues)
   prove follows(shelved, order)
   prove shelved.all_distinct(pit => pit.id)
@@ -35,7 +29,6 @@ proof fn only_one_order(ids: [PitId], order: [PitId]) {
   claim ids == order
 
   prove order.all_distinct(id => id)
-  prove every at, id in order { place(order, id) == at }
 
   permutation_sorted(order, ids, (a, b) => place(order, a) < place(order, b))
 }

@@ -76,7 +76,6 @@ proof fn bypassed_chain(links: [Pin], pins: [Pin], id: PitId, kept: [Pin], a: Pi
 
   taken = if links[0].later == id { 2 } else { 1 }
   next = links[taken - 1].later
-  prove kept.has(Pin { earlier: a, later: next })
   pinned_precedes(kept, Pin { earlier: a, later: next })
   if links.size > taken {
     bypassed_chain(links[taken..], pins, id, kept, next, b)
@@ -102,11 +101,6 @@ proof fn place_next(placed: [Pit], waiting: [Pit], next: Size, asked: [PitId], p
   require next < waiting.size and not is_covered(waiting[next], waiting, pins)
   require every at in 0..next { is_covered(waiting[at], waiting, pins) }
   claim is_under_way(placed + [waiting[next]], waiting.without(next), asked, pins)
-
-  unfold is_under_way(placed, waiting, asked, pins)
-  prove follows(waiting.without(next), asked)
-  prove sinks_only_for_pins(placed + [waiting[next]], asked, pins)
-  unfold is_under_way(placed + [waiting[next]], waiting.without(next), asked, pins)
 }
 
 // A pit that has sunk past another precedes some pit that was asked to lie at least as low.
@@ -120,7 +114,6 @@ proof fn sunk_pit_precedes(order: [Pit], asked: [PitId], pins: [Pin], i: Size, j
 
   k = i
     + (order[i..j].find_where(pit => pins.has(Pin { earlier: order[j].id, later: pit.id })) else 0)
-  prove pins.has(Pin { earlier: order[j].id, later: order[k].id })
   pinned_precedes(pins, Pin { earlier: order[j].id, later: order[k].id })
   if place(asked, order[k].id) < place(asked, order[i].id) {
     sunk_pit_precedes(order, asked, pins, i, k)
