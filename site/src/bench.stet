@@ -2,7 +2,7 @@
 import storage
 import extra/undo
 import ./rules/dig { Dig, differs_by_standing, has_same_finds }
-import ./rules/edits { Edit, pins_after }
+import ./rules/edits { Edit, keeps_order, pins_after }
 import ./rules/finds { PitId, naming_problem }
 import ./rules/pins { Pin }
 import ./samples { Sample, Study }
@@ -87,7 +87,8 @@ pub fn pin(clue: Pin, what: Str) -> Bool {
 pub fn unpin(clue: Pin, what: Str) {
   claim before record(now, _) {
     last current returned was
-      and has_same_finds(now, was)
+      and now.pits == was.pits
+      and now.styles == was.styles
       and now.pins == was.pins.filter(other => other != clue)
   }
 
@@ -109,7 +110,9 @@ pub fn set_aside(id: PitId, is_aside: Bool, what: Str) {
 // Changes the table of counts. Returns the reason if that would leave a name blank or used twice.
 pub fn enter(asked: Edit, what: Str) -> Text? {
   claim before record(now, _) {
-    last current returned was and now.pins == pins_after(asked, was.pins)
+    last current returned was
+      and now.pins == pins_after(asked, was.pins)
+      and keeps_order(asked, now.pits, was.pits)
   }
 
   changed = asked.applied_to(current())

@@ -17,8 +17,15 @@ pub spec fn pins_after(change: Edit, clues: [Pin]) -> [Pin] {
   clues.filter(pin => pin.earlier != id and pin.later != id)
 }
 
+// No edit reorders the pits that stay, and a new one goes below them.
+pub spec fn keeps_order(change: Edit, now: [Pit], was: [Pit]) -> Bool {
+  if change is :remove_pit(id) { return now == was.filter(pit => pit.id != id) }
+  now.size >= was.size and every at, pit in was { now[at].id == pit.id }
+}
+
 pub fn Edit.applied_to(self, take dig: Dig) -> Dig {
   claim result.pins == pins_after(self, dig.pins)
+  claim keeps_order(self, result.pits, dig.pits)
 
   match self {
     :correct(pits) => for pit in pits { dig.correct(pit) }
