@@ -76,12 +76,11 @@ fn least_climb(dig: Dig) -> Int {
 }
 
 // The search may miss, so these tables are fixed, and a weaker search shows as more misses.
-test "on 6 to 12 pits, it finds the best order 19 times in 20, and is never over 1% off" {
+test "on 6 to 12 pits, it finds the best order 99 times in 100, and is never over 1% off" {
   set_time_limit(120s)
-  shelf_count = Size(each(6..=12))
   var misses = 0
-  for seed in 0..40 {
-    dig = pinned_dig(u32(seed), shelf_count)
+  for seed in 0..280 {
+    dig = pinned_dig(u32(seed / 7), Size(6 + seed % 7))
     (found, best) = (sorted(dig).climb(), least_climb(dig))
     expect best <= found <= best + best / 100
     if found > best { misses += 1 }
