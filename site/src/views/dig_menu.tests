@@ -83,6 +83,17 @@ test "an automatic move doesn't save over a pin that this tab hasn't heard of ye
   expect tab.stored(:local, "study") == other.stored(:local, "study")
 }
 
+test "a jumble doesn't save over a pin that this tab slept through" {
+  other = open_tab("/", browser: "other")
+  pin_pair(other, "Kiln", "Well")
+  tab = open_tab("/")
+  tab.store(:local, "study", other.stored(:local, "study"), is_heard: false)
+  wait(1m)
+  tab.click("Jumble")
+  expect tab.texts(css(".pins li")) == ["Kiln before Well"]
+  expect tab.stored(:local, "study") == other.stored(:local, "study")
+}
+
 test "sorting keeps a pin that couldn't be saved" {
   tab = open_tab("/")
   tab.click("One move")
