@@ -20,11 +20,12 @@ import ./views/workspace { Workspace }
 
 // These claims cover every handler and task, including one that's added later.
 
-// Short of opening another dig, Undo and Redo, the dig changes only by way of six functions. Each
-// claims what it leaves alone, and any that's added here needs such a claim too.
+// Four functions save, and each claims to have looked for another tab's work first.
 claim never uses Storage.set except [bench.save]
 claim never uses bench.save except [bench.record, bench.open, bench.step_back, bench.step_forward]
 
+// Short of opening another dig, Undo and Redo, the dig changes only by way of six functions. Each
+// claims what it leaves alone, and any that's added here needs such a claim too.
 claim never uses bench.record except [
   bench.improve,
   bench.arrange,

@@ -124,6 +124,8 @@ pub fn enter(asked: Edit, what: Str) -> Text? {
 
 // Puts a changed dig on the bench, as one step that can be undone.
 fn record(take changed: Dig, what: Str) {
+  claim before save() { last catch_up returned false }
+
   if changed == @dig { return }
   @history.record(@work)
   @work.study.dig = changed
@@ -139,6 +141,8 @@ fn change(take changed: Dig, what: Str) {
 }
 
 pub fn open(take opened: Study) {
+  claim before save() { last catch_up returned false }
+
   @is_sorting = false
   @history.record(@work)
   @work = Work(opened)
@@ -146,11 +150,15 @@ pub fn open(take opened: Study) {
 }
 
 pub fn step_back() {
+  claim before save() { last catch_up returned false }
+
   @is_sorting = false
   if @history.undo(edit @work) { save() }
 }
 
 pub fn step_forward() {
+  claim before save() { last catch_up returned false }
+
   @is_sorting = false
   if @history.redo(edit @work) { save() }
 }
