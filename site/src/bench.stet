@@ -1,13 +1,16 @@
 // The page's state: the dig that's on the workbench, and what has been done to it.
+import json
 import storage
 import extra/undo
-import ./rules/dig { Dig, differs_by_standing, has_same_finds }
+import widgets/toasts
+import ./rules/dig { Dig, differs_by_standing, fits_better, has_same_finds }
 import ./rules/edits { Edit, keeps_order, pins_after }
 import ./rules/finds { PitId, naming_problem }
 import ./rules/pins { Pin }
 import ./samples { Sample, Study }
 
 const day_book_length = 40
+const storage_key = "study"
 
 // Something that was done, and the fit that it left.
 pub data Entry { what: Text, score: Int }
@@ -19,7 +22,14 @@ fn Work.new(take study: Study) -> Work {
   Work { day_book: [Entry { what: "Opened {study.title}", score: study.dig.score() }], study }
 }
 
-live saved = storage.slot("study", Sample.heron_fen.study(), on.outside_change: follow_other_tab())
+fn first_study() -> Study { Sample.heron_fen.study() }
+
+live saved = storage.slot(storage_key, first_study(), on.outside_change: follow_other_tab())
+
+fn stored_text() -> Text? { Storage.get(:local, storage_key) }
+
+// What was in the browser's storage when this tab last read or wrote it.
+var known_text = stored_text()
 
 var work = Work(@saved.value)
 var history = undo.History<Work>.new(max_steps: 200)
@@ -47,8 +57,7 @@ pub fn improve(order: [PitId], what: Str) -> Bool {
     last current returned was
       and has_same_finds(now, was)
       and now.pins == was.pins
-      and now.climb() < was.climb()
-      and now.score() >= was.score()
+      and fits_better(now, was)
   }
 
   var changed = current()
@@ -126,7 +135,7 @@ pub fn enter(asked: Edit, what: Str) -> Text? {
 fn record(take changed: Dig, what: Str) {
   claim before save() { last catch_up returned false }
 
-  if changed == @dig { return }
+  if changed == @dig or catch_up() { return }
   @history.record(@work)
   @work.study.dig = changed
   @work.day_book.push(Entry { what, score: changed.score() })
@@ -140,18 +149,22 @@ fn change(take changed: Dig, what: Str) {
   record(changed, what)
 }
 
-pub fn open(take opened: Study) {
+// Returns false if it follows another tab instead.
+pub fn open(take opened: Study) -> Bool {
   claim before save() { last catch_up returned false }
 
+  if catch_up() { return false }
   @is_sorting = false
   @history.record(@work)
   @work = Work(opened)
   save()
+  true
 }
 
 pub fn step_back() {
   claim before save() { last catch_up returned false }
 
+  if catch_up() { return }
   @is_sorting = false
   if @history.undo(edit @work) { save() }
 }
@@ -159,23 +172,34 @@ pub fn step_back() {
 pub fn step_forward() {
   claim before save() { last catch_up returned false }
 
+  if catch_up() { return }
   @is_sorting = false
   if @history.redo(edit @work) { save() }
 }
 
-fn save() { @saved.set(@work.study) }
+fn save() {
+  @saved.set(@work.study)
+  @known_text = stored_text()
+}
 
-// The news of another tab's change takes a moment, so this looks for one. Returns true if it found
-// one, and has followed it.
-pub fn catch_up() -> Bool {
-  known = copy @work.study
-  @saved.read_again()
-  @work.study != known
+// The news of another tab's change takes a moment, and a tab that was asleep never hears it. So
+// this looks for one, and returns true if it has followed one. Whatever she was doing is then
+// dropped, since it was meant for a dig that's gone.
+fn catch_up() -> Bool {
+  // The slot's `read_again` runs a handler, across which none of the claims above could be proved.
+  if stored_text() == @known_text { return false }
+  follow_other_tab()
+  toasts.show(
+    "Another tab had changed the dig. Here it is now, so please try again.",
+    kind: :warning,
+  )
+  true
 }
 
 // The history goes, or Undo would erase the other tab's work.
 fn follow_other_tab() {
   @is_sorting = false
   @history.clear()
-  @work = Work(@saved.value)
+  @known_text = stored_text()
+  @work = Work(json.try_decode<Study>(@known_text else "") else first_study())
 }

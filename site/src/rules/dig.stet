@@ -172,10 +172,17 @@ pub fn Dig.arranged(self, order: [PitId]) -> Dig {
   Dig { ..self, pits }
 }
 
+// It has less climb, and a figure that's no lower.
+pub spec fn fits_better(now: Dig, was: Dig) -> Bool {
+  (a, b) = (now.pits.filter(pit => pit.is_shelved()), was.pits.filter(pit => pit.is_shelved()))
+  fit.all_rises(a, now.styles.size) < fit.all_rises(b, was.styles.size)
+    and fit.exact_score(a, now.styles.size) >= fit.exact_score(b, was.styles.size)
+}
+
 // Every automatic move comes through here, so the search that proposes it needn't be trusted.
 pub fn Dig.improve(edit self, order: [PitId]) -> Bool {
   claim has_same_finds(self, old self) and identical(@pins, old @pins)
-  claim if result { @climb() < old @climb() } else { identical(self, old self) }
+  claim if result { fits_better(self, old self) } else { identical(self, old self) }
   claim result == ((old self).arranged(order).climb() < old @climb())
 
   // The figure that the student watches never drops.

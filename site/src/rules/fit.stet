@@ -121,10 +121,8 @@ pub fn score(pits: [Pit], style_count: Size) -> Int {
 
 pub proof fn less_climb_scores_no_worse(better: [Pit], worse: [Pit], style_count: Size) {
   require is_permutation(better, worse)
-  require total_climb(better, style_count) < total_climb(worse, style_count)
-  claim if score(better, style_count) returns high and score(worse, style_count) returns low {
-    high >= low
-  }
+  require all_rises(better, style_count) < all_rises(worse, style_count)
+  claim exact_score(better, style_count) >= exact_score(worse, style_count)
 
   same_peaks(better, worse, style_count)
   climbs_cover_peaks(better, style_count)

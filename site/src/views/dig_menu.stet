@@ -25,8 +25,8 @@ action open(study: Study, side: Side) {
     if not is_sure { return }
   }
 
+  if not bench.open(study) { return }
   @is_importing = false
-  bench.open(study)
   workspace.turn_to(side)
 }
 

@@ -94,6 +94,37 @@ test "a jumble doesn't save over a pin that this tab slept through" {
   expect tab.stored(:local, "study") == other.stored(:local, "study")
 }
 
+test "nor does Undo, Redo or an import, and she's told why" {
+  set_time_limit(120s)
+  other = open_tab("/", browser: "other")
+  pin_pair(other, "Kiln", "Well")
+  tab = open_tab("/")
+  for button in ["One move", "One move", "Undo"] { tab.click(button) }
+  tab.store(:local, "study", other.stored(:local, "study"), is_heard: false)
+  step = each("Undo", "Redo", "Import")
+  if step == "Import" {
+    import_table(tab, three_pits)
+    expect tab.value("Table") == three_pits
+  } else {
+    tab.click(step)
+  }
+
+  expect tab.is_visible("Another tab had changed the dig. Here it is now, so please try again.")
+  expect tab.stored(:local, "study") == other.stored(:local, "study")
+}
+
+test "a tab that has caught up saves again, even the very dig that it last saved" {
+  other = open_tab("/", browser: "other")
+  pin_pair(other, "Threshold", "Kiln")
+  tab = open_tab("/")
+  for button in ["One move", "Undo"] { tab.click(button) }
+  last_saved = tab.stored(:local, "study")
+  tab.store(:local, "study", other.stored(:local, "study"), is_heard: false)
+  tab.click("Jumble")
+  tab.click("Unpin Threshold before Kiln")
+  expect tab.stored(:local, "study") == last_saved
+}
+
 test "sorting keeps a pin that couldn't be saved" {
   tab = open_tab("/")
   tab.click("One move")
