@@ -126,3 +126,31 @@ test "after a sort and with a style removed, a count goes to its own pit and sty
   expect tab.downloads()[0].body.utf8()
     == "\u{feff}Pit,Plain,Glazed\r\nSouth,2,70\r\nMidden,5,5\r\nNorth,9,1\r\n"
 }
+
+test "mending a mistyped count doesn't bring back a count that she has undone since" {
+  tab = open_tab("/")
+  tab.click("Counts")
+  type_in_cell(tab, 1, 3, "555")
+  type_in_cell(tab, 1, 2, "7x")
+  tab.click("Undo")
+  tab.type(css("tbody input"), "7")
+  tab.press("enter")
+  expect tab.texts(cell(1, 2)) == ["7"] and tab.texts(cell(1, 3)) == ["114"]
+}
+
+test "what was being typed for one dig doesn't land in the next" {
+  set_time_limit(120s)
+  (tab, other) = (open_tab("/"), open_tab("/"))
+  tab.click("Counts")
+  if each(true, false) {
+    tab.click(cell(1, 2))
+    tab.press("7")
+  } else {
+    tab.type("Name of Cord-marked", "Rope")
+  }
+
+  import_table(other, "Pit,Plain,Glazed\nNorth,9,1")
+  wait(1s)
+  tab.press("enter")
+  expect tab.texts(css("tbody tr")) == ["North 9 1 10"] and tab.value("Name of Plain") == "Plain"
+}
