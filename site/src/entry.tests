@@ -1,4 +1,4 @@
-import test_tabs { css, open_tab, wait }
+import test_tabs { BrowserTab, css, open_tab, wait }
 import ./helpers {
   cell, choose_from_digs, import_table, pin_pair, shelves, sort_fully, type_in_cell,
 }
@@ -153,4 +153,39 @@ test "what was being typed for one dig doesn't land in the next" {
   wait(1s)
   tab.press("enter")
   expect tab.texts(css("tbody tr")) == ["North 9 1 10"] and tab.value("Name of Plain") == "Plain"
+}
+
+type Meanwhile = count | new_style | fewer_styles | new_pit | set_aside | put_back | turn_over
+
+fn Meanwhile.happen_in(self, tab: BrowserTab) {
+  tab.click(if self is :set_aside | :turn_over { "Shelves" } else { "Counts" })
+  match self {
+    :count => type_in_cell(tab, 1, 3, "555")
+    :new_style => {
+      tab.click("Add a style")
+      type_in_cell(tab, 1, 4, "66")
+    }
+    :fewer_styles => tab.click("Remove the style Glazed")
+    :new_pit => tab.click("Add a pit")
+    :set_aside => for button in ["Look at North", "Set it aside"] { tab.click(button) }
+    :put_back => tab.click("Put back North")
+    :turn_over => tab.click("Turn over")
+  }
+}
+
+test "whatever happens while a cell is open, finishing it changes that cell and nothing else" {
+  set_time_limit(240s)
+  (tab, other) = (open_tab("/"), open_tab("/"))
+  import_table(other, "Pit,Plain,Glazed\nNorth,9001,1\nSouth,2,8")
+  tab.click("Counts")
+  for at, event in Meanwhile.all {
+    (was, typed) = ("{9001 + at}", "{9002 + at}")
+    tab.double_click(cell(1, 2))
+    tab.type(css("tbody input"), typed)
+    event.happen_in(other)
+    wait(1s)
+    before = tab.stored(:local, "study") else ""
+    tab.press("enter")
+    expect before.contains(was) and tab.stored(:local, "study") == before.replace(was, typed)
+  }
 }
