@@ -2,14 +2,14 @@
 import unicode
 import widgets/toasts
 import ./bench
-import ./rules/edits { Edit }
-import ./rules/finds { Pit, PitId, Style }
+import ./rules/edits { Correction, Edit }
+import ./rules/finds { PitId, Style }
 
 fn enter(what: Str, change: Edit) {
   if bench.enter(change, what) is some(why) { toasts.show(why, kind: :warning) }
 }
 
-pub fn correct(pits: [Pit]) { enter("You edited the table", :correct(pits)) }
+pub fn correct(cells: [Correction]) { enter("You edited the table", :correct(cells)) }
 
 pub fn add_pit() { enter("You added a pit", :add_pit) }
 

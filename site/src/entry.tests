@@ -151,7 +151,9 @@ test "what was being typed for one dig doesn't land in the next" {
 
   import_table(other, "Pit,Plain,Glazed\nNorth,9,1")
   wait(1s)
-  tab.press("enter")
+
+  // If the edit has been dropped, Enter begins another, which Escape leaves.
+  for key in ["enter", "escape"] { tab.press(key) }
   expect tab.texts(css("tbody tr")) == ["North 9 1 10"] and tab.value("Name of Plain") == "Plain"
 }
 

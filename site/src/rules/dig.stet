@@ -1,6 +1,6 @@
 // A table of finds, in its current order, with the student's pins. Only this file can change one.
 import json { Json }
-import ./finds { Pit, PitId, Style, Ware, has_distinct_ids, has_distinct_wares, max_pits }
+import ./finds { Count, Pit, PitId, Style, Ware, has_distinct_ids, has_distinct_wares, max_pits }
 import ./fit
 import ./pins {
   Pin, bypass, follows, honor, is_allowed, place, precedes, respects, sinks_only_for_pins,
@@ -251,14 +251,25 @@ pub fn Dig.set_aside(edit self, id: PitId, is_aside: Bool) {
 
 // The rest of this file is for entering counts.
 
-// Puts this pit in the place of the one that has its id.
-pub fn Dig.correct(edit self, pit: Pit) {
-  require pit.counts.size == @styles.size
+pub fn Dig.rename_pit(edit self, id: PitId, name: Text) {
   claim identical(@styles, old @styles) and identical(@pins, old @pins)
-  claim @pits == (old @pits).map(was => if was.id == pit.id { pit } else { was })
+  claim @pits == (old @pits).map(was => if was.id == id { Pit { ..was, name } } else { was })
 
-  at = @pits.find_where(other => other.id == pit.id) else return
-  @pits[at] = pit
+  at = @pits.find_where(pit => pit.id == id) else return
+  @pits[at].name = name
+}
+
+pub fn Dig.set_count(edit self, id: PitId, ware: Ware, count: Count) {
+  claim has_same_pits(self, old self) and identical(@styles, old @styles)
+  claim every row, was in old @pits {
+    every column, style in @styles {
+      @pits[row].counts[column] == if was.id == id and style.ware == ware { count } else { was.counts[column] }
+    }
+  }
+
+  row = @pits.find_where(pit => pit.id == id) else return
+  column = @styles.find_where(style => style.ware == ware) else return
+  @pits[row].counts[column] = count
 }
 
 pub fn Dig.has_room_for_pit(self) -> Bool { @pits.size < max_pits }

@@ -1,10 +1,13 @@
 // The changes that can be made in the table of counts.
 import ./dig { Dig }
-import ./finds { Pit, PitId, Ware }
+import ./finds { Count, Pit, PitId, Ware }
 import ./pins { Pin }
 
+// What's been entered in one cell. The rest of its row may have changed since she began to type.
+pub type Correction = name(PitId, Text) | count(PitId, Ware, Count)
+
 pub type Edit =
-  | correct(List<Pit>)
+  | correct(List<Correction>)
   | add_pit
   | remove_pit(PitId)
   | add_style
@@ -28,7 +31,12 @@ pub fn Edit.applied_to(self, take dig: Dig) -> Dig {
   claim keeps_order(self, result.pits, dig.pits)
 
   match self {
-    :correct(pits) => for pit in pits { dig.correct(pit) }
+    :correct(cells) => for cell in cells {
+      match cell {
+        :name(id, name) => dig.rename_pit(id, name)
+        :count(id, ware, count) => dig.set_count(id, ware, count)
+      }
+    }
     :add_pit => dig.add_pit()
     :remove_pit(id) => dig.remove_pit(id)
     :add_style => dig.add_style()

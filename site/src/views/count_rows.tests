@@ -1,13 +1,10 @@
-import ../rules/finds { Ware }
-
 test "every ware's count survives the trip through a row" {
   styles = Ware.all.reversed().map(ware => Style { ware, name: ware.label })
-  pit = Pit {
-    id: 3,
-    name: "Well",
-    counts: List.filled_by(styles.size, at => Count(at + 1)),
-    is_aside: true,
-  }
+  pit = Pit { id: 3, name: "Well", counts: List.filled_by(styles.size, at => Count(at + 1)) }
 
-  expect Row(pit, styles).pit(styles) == pit
+  row = Row(pit, styles)
+  expect row.corrections(["name"]) == [:name(3, "Well")]
+  for at, style in styles {
+    expect row.corrections([field_of(style.ware)]) == [:count(3, style.ware, pit.counts[at])]
+  }
 }

@@ -47,7 +47,7 @@ fn columns_for(styles: [Style]) -> List<data_table.Column> {
     data_table.column("name", "Pit", sortable: false, width: 130),
   ]
   for style in styles {
-    columns.push(data_table.column(field_of(style), style.name, sortable: false, width: 108))
+    columns.push(data_table.column(field_of(style.ware), style.name, sortable: false, width: 108))
   }
 
   columns.push(data_table.column("total", "Total", sortable: false, width: 72, cell_class: "muted"))
@@ -62,9 +62,16 @@ view CountGrid() {
   live cursor = grid.cursor(
     @table,
     can_edit: (_, field) => field is not "total" | "actions",
-    on.edit: entry.correct(value.map(edited => edited.after.pit(bench.dig.styles))),
+    on.edit: entry.correct(value.flat_map(edited => edited.after.corrections(edited.fields))),
     on.open: Window.focus("remove-{value.id}"),
   )
+
+  // Every dig numbers its pits alike, so a row may come to show another pit while it's being edited.
+  task drop_stray_edit {
+    run while @cursor.editing is some(open) and bench.dig.name_of(open.record.id) != open.record.name
+
+    @cursor.cancel()
+  }
 
   <grid.Grid
     class="pin-first"
@@ -93,12 +100,24 @@ view CountGrid() {
 }
 
 view StyleField(style: Style) {
+  var typed = style.name
+
+  // Likewise, the field may come to show another dig's style.
+  task follow_name {
+    restart on style.name
+
+    @typed = style.name
+  }
+
+  // The old name stays unless the new one is accepted.
+  fn rename() { entry.rename_style(style, replace(edit @typed, style.name)) }
+
   <div class="style-field">
     <Pot ware={style.ware} size={36}/>
     <input
       aria-label="Name of {style.name}"
-      value={style.name}
-      on.change={entry.rename_style(style, value)}
+      value={edit @typed}
+      on.change={rename()}
     />
     <button
       class="ghost icon small"
