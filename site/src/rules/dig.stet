@@ -263,7 +263,8 @@ pub fn Dig.set_count(edit self, id: PitId, ware: Ware, count: Count) {
   claim has_same_pits(self, old self) and identical(@styles, old @styles)
   claim every row, was in old @pits {
     every column, style in @styles {
-      @pits[row].counts[column] == if was.id == id and style.ware == ware { count } else { was.counts[column] }
+      @pits[row].counts[column]
+        == if was.id == id and style.ware == ware { count } else { was.counts[column] }
     }
   }
 

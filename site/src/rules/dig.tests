@@ -56,6 +56,18 @@ test "pins hold along a run of pits that are off the shelves, but not across a f
   expect dig.shelf_pins() == [Pin { earlier: 4, later: 0 }] and dig.is_dated()
 }
 
+test "no shelf sinks to get under a pit that's off the shelves" {
+  var dig = dig_of([[9, 1], [7, 3], [5, 5], [2, 8], [0, 0]])
+  expect dig.pin(Pin { earlier: 3, later: 0 }) and dig.pin(Pin { earlier: 1, later: 4 })
+  expect shelf_ids(dig) == [0, 1, 2, 3] and dig.score() == 1000
+}
+
+test "a pinned pit that's off the shelves doesn't stop a new pin from turning them over" {
+  var dig = dig_of([[9, 1], [7, 3], [5, 5], [2, 8], [0, 0]])
+  expect dig.pin(Pin { earlier: 4, later: 0 }) and dig.pin(Pin { earlier: 1, later: 2 })
+  expect shelf_ids(dig) == [3, 2, 1, 0] and dig.score() == 1000
+}
+
 test "a pin to a pit that's off the shelves dates nothing" {
   var dig = dig_of([[9, 1], [0, 0], [5, 5]])
   expect dig.pin(Pin { earlier: 1, later: 0 })
