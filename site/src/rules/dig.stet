@@ -208,6 +208,12 @@ pub fn Dig.pin(edit self, pin: Pin) -> Bool {
   claim if respects(old @pits, [pin]) { @pits == old @pits }
   claim if result and respects((old @pits).reversed(), @pins) { @pits == (old @pits).reversed() }
 
+  // So a pin spoils her order only if it can't be kept either way up.
+  spec shelves = shelf_order(old @pits)
+  claim if result and (is_allowed(shelves, @pins) or is_allowed(shelves.reversed(), @pins)) {
+    shelf_order(@pits) == shelves or shelf_order(@pits) == shelves.reversed()
+  }
+
   // A true clue is never turned away.
   claim if not result and has_pit(@pits, pin.earlier) and has_pit(@pits, pin.later) {
     every order: List<Pit> {

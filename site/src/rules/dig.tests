@@ -1,3 +1,4 @@
+import random
 import ./helpers { dig_of, shelf_ids }
 
 // The right order is 0, 2, 1, or its reverse.
@@ -66,6 +67,35 @@ test "a pinned pit that's off the shelves doesn't stop a new pin from turning th
   var dig = dig_of([[9, 1], [7, 3], [5, 5], [2, 8], [0, 0]])
   expect dig.pin(Pin { earlier: 4, later: 0 }) and dig.pin(Pin { earlier: 1, later: 2 })
   expect shelf_ids(dig) == [3, 2, 1, 0] and dig.score() == 1000
+}
+
+// The rule for a new pin, worked out the slow way from the shelves alone.
+
+fn is_before(clues: [Pin], a: PitId, b: PitId) -> Bool {
+  clues.any(clue => clue.earlier == a and (clue.later == b or is_before(clues, clue.later, b)))
+}
+
+// Each shelf in turn goes to the highest pit that needn't lie under any that's left.
+fn sunk(shelves: [PitId], clues: [Pin]) -> List<PitId> {
+  top = shelves.first_where(a => not shelves.any(b => is_before(clues, a, b))) else return []
+  [top] + sunk(shelves.filter(id => id != top), clues)
+}
+
+test "a new pin keeps the shelves either way up if it can, and else sinks only what it must" (
+  seed: u32,
+) {
+  var rng = random.new(seed)
+  var dig = dig_of(List.filled_by(8, _ => [Count(rng.below(3))]))
+  for _ in 0..6 {
+    shelves = shelf_ids(dig)
+    _ = dig.pin(Pin { earlier: rng.below(8), later: rng.below(8) })
+    kept = [shelves, shelves.reversed()].filter(order => sunk(order, dig.pins) == order)
+    expect if kept.is_empty() {
+      shelf_ids(dig) == sunk(shelves, dig.pins)
+    } else {
+      kept.has(shelf_ids(dig))
+    }
+  }
 }
 
 test "a pin to a pit that's off the shelves dates nothing" {
