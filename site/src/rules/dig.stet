@@ -227,10 +227,30 @@ pub fn Dig.pin(edit self, pin: Pin) -> Bool {
 
   // Turning the whole stack over costs nothing in fit, so that's better than moving a few pits.
   turned = @pits.reversed()
-  wish = if respects(turned, wanted) { turned } else { @pits }
-  @pits = honor(wish, wanted) else return false
+  if respects(turned, wanted) {
+    proof shelves_turn_too(@pits)
+    @pits = turned
+  } else if not respects(@pits, wanted) {
+    pinned = Dig { ..self, pits: honor(@pits, wanted) else return false, pins: wanted }
+    self = pinned.either_way_up(@shelved().map(pit => pit.id))
+  }
+
   @pins = wanted
   true
+}
+
+// Arranges the shelves in this order, or upside down if the pins allow only that. A pit that's off
+// them makes way.
+fn Dig.either_way_up(self, order: [PitId]) -> Dig {
+  proved require is_permutation(order, shelf_order(@pits))
+  claim has_same_finds(result, self) and identical(result.pins, @pins)
+  claim if is_allowed(order, @pins) or is_allowed(order.reversed(), @pins) {
+    shelf_order(result.pits) == order or shelf_order(result.pits) == order.reversed()
+  }
+
+  turned = order.reversed()
+  must_turn = @pin_against(order) is not none and @pin_against(turned) is none
+  @arranged(if must_turn { turned } else { order })
 }
 
 pub fn Dig.unpin(edit self, pin: Pin) {
