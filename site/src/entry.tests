@@ -191,3 +191,14 @@ test "whatever happens while a cell is open, finishing it changes that cell and 
     expect before.contains(was) and tab.stored(:local, "study") == before.replace(was, typed)
   }
 }
+
+test "a spreadsheet's totals aren't taken for a pit or a style, any more than by an import" {
+  tab = open_tab("/")
+  choose_from_digs(tab, "Start a blank table")
+  tab.click(cell(1, 1))
+  tab.paste(css("[role=grid]"), "North\t9\nSouth\t2\nTotal\t11")
+  expect tab.is_visible("Leave out the totals, or they'd be taken for a pit.")
+  tab.type("Name of Style 1", "totals")
+  tab.press("enter")
+  expect tab.texts(cell(3, 1)) == ["Pit 3"] and tab.value("Name of Style 1") == "Style 1"
+}

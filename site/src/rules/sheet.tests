@@ -49,3 +49,9 @@ test "what's written reads back" (first: (Count, Count), others: List<(Count, Co
   dig = dig_of(rows.map(((a, b)) => [a, b]))
   expect read(write(dig)) == dig
 }
+
+test "a download reads back, though its names have bars in them" {
+  dig = read("Pit\tRed | slipped | fine\nTrench 1\t3")
+  renamed = Dig(dig.styles, [Pit { ..dig.pits[0], name: "Trench 1 | fill" }])
+  expect read(write(renamed)) == renamed
+}
