@@ -1,3 +1,4 @@
+import random
 import ./helpers { dig_of }
 
 fn complaint(text: Str) -> Text {
@@ -54,4 +55,30 @@ test "a download reads back, though its names have bars in them" {
   dig = read("Pit\tRed | slipped | fine\nTrench 1\t3")
   renamed = Dig(dig.styles, [Pit { ..dig.pits[0], name: "Trench 1 | fill" }])
   expect read(write(renamed)) == renamed
+}
+
+const name_parts: List<Text> = [
+  "Total", "s", "Pit", "é", "1", " ", ",", ";", "|", "|", "|", "\t", "\n", "\"", "'", "=", "-", "@",
+]
+
+fn odd_name(edit rng: random.Rng) -> Text {
+  parts = List.filled_by(1 + rng.below(4), _ => name_parts[rng.below(name_parts.size)])
+  unicode.trim(parts.join(""))
+}
+
+test "any names that the table takes come back from a download" (seed: u32) {
+  var rng = random.new(seed)
+  for _ in 0..20 {
+    styles = Ware.all[..1 + rng.below(2)].map(ware => Style { ware, name: odd_name(edit rng) })
+    pits = List.filled_by(1 + rng.below(2), id => Pit {
+      id,
+      name: odd_name(edit rng),
+      counts: styles.map(_ => Count(rng.below(3))),
+    })
+
+    problem = naming_problem(pits.map(pit => pit.name), "pit")
+      else naming_problem(styles.map(style => style.name), "style")
+    dig = Dig(styles, pits)
+    if problem is none { expect read("\u{feff}{write(dig)}") == dig }
+  }
 }
