@@ -5,7 +5,7 @@ import extra/undo
 import widgets/toasts
 import ./rules/dig { Dig, differs_by_standing, fits_better, has_same_finds }
 import ./rules/edits { Edit, keeps_order, pins_after }
-import ./rules/finds { PitId, naming_problem }
+import ./rules/finds { PitId }
 import ./rules/pins { Pin }
 import ./samples { Sample, Study }
 
@@ -116,7 +116,7 @@ pub fn set_aside(id: PitId, is_aside: Bool, what: Str) {
   change(changed, what)
 }
 
-// Changes the table of counts. Returns the reason if that would leave a name blank or used twice.
+// Changes the table of counts. Returns the reason if that would leave a name that won't do.
 pub fn enter(asked: Edit, what: Str) -> Text? {
   claim before record(now, _) {
     last current returned was
@@ -124,9 +124,9 @@ pub fn enter(asked: Edit, what: Str) -> Text? {
       and keeps_order(asked, now.pits, was.pits)
   }
 
-  changed = asked.applied_to(current())
-  problem = naming_problem(changed.pits.map(pit => pit.name), "pit")
-    else naming_problem(changed.styles.map(style => style.name), "style")
+  before = current()
+  changed = asked.applied_to(before)
+  problem = edits.problem_with(changed, before)
   if problem is none { change(changed, what) }
   problem
 }

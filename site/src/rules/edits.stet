@@ -1,6 +1,6 @@
 // The changes that can be made in the table of counts.
 import ./dig { Dig }
-import ./finds { Count, Pit, PitId, Ware }
+import ./finds { Count, Pit, PitId, Ware, naming_problem }
 import ./pins { Pin }
 
 // What's been entered in one cell. The rest of its row may have changed since she began to type.
@@ -46,3 +46,13 @@ pub fn Edit.applied_to(self, take dig: Dig) -> Dig {
 
   dig
 }
+
+// Says what's wrong with the names that an edit would leave.
+pub fn problem_with(now: Dig, was: Dig) -> Text? {
+  naming_problem(pit_names(now), "pit", had: pit_names(was))
+    else naming_problem(style_names(now), "style", had: style_names(was))
+}
+
+fn pit_names(dig: Dig) -> List<Text> { dig.pits.map(pit => pit.name) }
+
+fn style_names(dig: Dig) -> List<Text> { dig.styles.map(style => style.name) }

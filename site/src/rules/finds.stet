@@ -90,12 +90,19 @@ pub fn column(pits: [Pit], style: Int) -> List<Share> {
   pits.map(pit => pit.share(style))
 }
 
-// Says what's wrong if a name is blank, or is there twice, whatever its capitals.
-pub fn naming_problem(names: [Text], noun: Str) -> Text? {
+// Says what's wrong if a name is blank, is there twice, whatever its capitals, or is that of a
+// spreadsheet's totals. A dig that was saved with its totals can still be edited, so those are let
+// off if they're among the names that it `had`.
+pub fn naming_problem(names: [Text], noun: Str, had: [Text] = []) -> Text? {
   var seen = Set<Text>()
   for name in names {
     if name.is_blank() { return "Every {noun} needs a name." }
     if not seen.add(unicode.name_key(name)) { return "Two {noun}s can't both be called {name}." }
+
+    // Totals would pass for one more pit or style, and skew the order.
+    if name.lower_ascii() is "total" | "totals" and not had.has(name) {
+      return "Leave out the totals, or they'd be taken for a {noun}."
+    }
   }
 
   none

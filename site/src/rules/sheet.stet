@@ -7,9 +7,12 @@ import ./finds { Count, Pit, PitId, Style, Ware, max_pits, naming_problem }
 
 pub data Unreadable { why: Text }
 
+// The heading over the pits' names in a download.
+const corner = "Pit"
+
 // The cells may be separated by commas, semicolons or tabs.
 pub fn read(text: Str) -> Dig {
-  separator = csv.guess_separator(text)
+  separator: csv.Separator = if is_download(text) { ',' } else { csv.guess_separator(text) }
   raw = csv.rows(csv.repair(text, separator), separator) catch problem {
     fail Unreadable { why: "On line {problem.line}, {problem.kind.message()}." }
   }
@@ -30,6 +33,12 @@ pub fn read(text: Str) -> Dig {
   Dig(styles, pits)
 }
 
+// Odd names can mislead a guess at the separator. No name starts with a space, so a heading such
+// as "Pit, trench" is someone else's.
+fn is_download(text: Str) -> Bool {
+  unicode.trim(text).strip_prefix("{corner},") is some(rest) and not rest.starts_with(" ")
+}
+
 // Spreadsheets pad their rows with empty cells, which are dropped.
 fn tidy(row: [Text]) -> List<Text> {
   var cells = row.map(cell => csv.unescape_formula(unicode.trim(cell)))
@@ -39,11 +48,6 @@ fn tidy(row: [Text]) -> List<Text> {
 
 fn check_names(names: [Text], noun: Str) {
   if naming_problem(names, noun) is some(why) { fail Unreadable { why } }
-
-  // A spreadsheet's totals would pass for one more pit or style, and skew the order.
-  if names.any(name => name.lower_ascii() is "total" | "totals") {
-    fail Unreadable { why: "Leave out the totals, or they'd be taken for a {noun}." }
-  }
 }
 
 // A style that's named after a ware is drawn as that ware, and the others take what's left.
@@ -85,7 +89,7 @@ fn read_count(cell: Str) -> Count? { Count.of(try cell.to_int()) }
 // The pits are written from the top shelf down.
 pub fn write(dig: Dig) -> Text {
   var out = csv.Writer.for_people(',')
-  out.write_cell("Pit")
+  out.write_cell(corner)
   for style in dig.styles { out.write_cell(style.name) }
   out.end_row()
   for pit in dig.pits {

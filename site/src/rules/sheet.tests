@@ -1,4 +1,5 @@
 import random
+import ./edits
 import ./helpers { dig_of }
 
 fn complaint(text: Str) -> Text {
@@ -57,6 +58,10 @@ test "a download reads back, though its names have bars in them" {
   expect read(write(renamed)) == renamed
 }
 
+test "a comma in someone else's first heading isn't taken for the separator" {
+  expect read("Pit, trench;Plain;Glazed\nWell;1;2").pits[0].counts == [1, 2]
+}
+
 const name_parts: List<Text> = [
   "Total", "s", "Pit", "é", "1", " ", ",", ";", "|", "|", "|", "\t", "\n", "\"", "'", "=", "-", "@",
 ]
@@ -76,9 +81,7 @@ test "any names that the table takes come back from a download" (seed: u32) {
       counts: styles.map(_ => Count(rng.below(3))),
     })
 
-    problem = naming_problem(pits.map(pit => pit.name), "pit")
-      else naming_problem(styles.map(style => style.name), "style")
     dig = Dig(styles, pits)
-    if problem is none { expect read("\u{feff}{write(dig)}") == dig }
+    if edits.problem_with(dig, dig_of([])) is none { expect read("\u{feff}{write(dig)}") == dig }
   }
 }
