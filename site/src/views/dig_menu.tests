@@ -151,3 +151,12 @@ test "an import that she doesn't confirm keeps both her dig and her pasted text"
   tab.click("Replace")
   expect shelves(tab).size == 3 and tab.count(css(".pins li")) == 0
 }
+
+test "a table that she has typed outlasts Escape" {
+  tab = open_tab("/")
+  choose_from_digs(tab, "Import a table…")
+  tab.type("Table", three_pits)
+  tab.press("escape")
+  choose_from_digs(tab, "Import a table…")
+  expect tab.value("Table") == three_pits
+}
