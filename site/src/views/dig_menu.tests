@@ -160,3 +160,28 @@ test "a table that she has typed outlasts Escape" {
   choose_from_digs(tab, "Import a table…")
   expect tab.value("Table") == three_pits
 }
+
+test "however the dialog is left, its name and table stay until they've been imported" {
+  set_time_limit(120s)
+  tab = open_tab("/")
+  pin_pair(tab, "Kiln", "Well")
+  choose_from_digs(tab, "Import a table…")
+  tab.type("Name of the dig", "Mill Lane")
+  tab.type("Table", three_pits)
+  for is_declined in [false, true] {
+    for is_by_key in [false, true] {
+      if is_declined {
+        tab.click("Import")
+        tab.press("escape")
+      }
+
+      if is_by_key { tab.press("escape") } else { tab.click("Cancel") }
+      choose_from_digs(tab, "Import a table…")
+      expect tab.value("Name of the dig") == "Mill Lane" and tab.value("Table") == three_pits
+    }
+  }
+
+  for button in ["Import", "Replace"] { tab.click(button) }
+  choose_from_digs(tab, "Import a table…")
+  expect tab.value("Name of the dig") == "Untitled" and tab.value("Table") == ""
+}
