@@ -6,10 +6,13 @@ import widgets/menus
 import ../bench
 import ../rules/sheet
 import ../samples { Sample, Study, blank_study }
-import ./import_dialog { ImportDialog }
+import ./import_dialog { Draft, ImportDialog }
 import ./workspace { Side }
 
 var is_importing = false
+
+// This outlasts the dialog, so that a stray Escape loses nothing.
+var draft = Draft {}
 
 // Only one dig is saved, so it asks before replacing the student's own.
 action open(study: Study, side: Side) {
@@ -26,7 +29,7 @@ action open(study: Study, side: Side) {
   }
 
   if not bench.open(study) { return }
-  @is_importing = false
+  if @is_importing { (@is_importing, @draft) = (false, Draft {}) }
   workspace.turn_to(side)
 }
 
@@ -59,6 +62,10 @@ pub view DigMenu() {
     </menus.MenuItem>
   </menus.Menu>
   if @is_importing {
-    <ImportDialog on.read={open(value, :shelves)} on.close={@is_importing = false}/>
+    <ImportDialog
+      draft={edit @draft}
+      on.read={open(value, :shelves)}
+      on.close={@is_importing = false}
+    />
   }
 }

@@ -9,9 +9,10 @@ const max_file_size = 1_000_000
 
 const example = "Pit,Plain,Painted,Glazed\nNorth pit,40,9,0\nSouth pit,3,21,30\nMidden,18,35,6"
 
-pub view ImportDialog(on.read: Study, on.close) {
-  var title = "Untitled"
-  var text = ""
+// What she has entered in the dialog.
+pub data Draft { title: Text = "Untitled", text: Text = "" }
+
+pub view ImportDialog(edit draft: Draft, on.read: Study, on.close) {
   var problem: Text? = none
 
   action load(file: File) {
@@ -24,16 +25,17 @@ pub view ImportDialog(on.read: Study, on.close) {
       none
     }
 
-    if contents is some(loaded) { @text = loaded }
+    if contents is some(loaded) { @draft.text = loaded }
   }
 
   fn submit() {
-    dig = sheet.read(@text) catch unreadable {
+    dig = sheet.read(@draft.text) catch unreadable {
       @problem = unreadable.why
       return
     }
 
-    on.read(Study { title: if @title.is_blank() { "Untitled" } else { @title.trim() }, dig })
+    title = @draft.title.trim()
+    on.read(Study { title: if title.is_empty() { "Untitled" } else { title }, dig })
   }
 
   <dialog.AlertDialog aria-label="Import a table" on.close={on.close()}>
@@ -42,13 +44,13 @@ pub view ImportDialog(on.read: Study, on.close) {
       "Paste cells from a spreadsheet, or choose a CSV file. The first row names the styles, and the first column names the pits."
     </p>
     <form on.submit={submit()}>
-      <label>"Name of the dig" <input value={edit @title}/></label>
+      <label>"Name of the dig" <input value={edit @draft.title}/></label>
       <label>
         "Table"
         <textarea
           autofocus
           placeholder={example}
-          value={edit @text}
+          value={edit @draft.text}
           on.input={@problem = none}
         ></textarea>
       </label>
