@@ -185,3 +185,12 @@ test "however the dialog is left, its name and table stay until they've been imp
   choose_from_digs(tab, "Import a table…")
   expect tab.value("Name of the dig") == "Untitled" and tab.value("Table") == ""
 }
+
+test "before her dig is replaced, she's told each way in which Undo can lose it" {
+  tab = open_tab("/")
+  pin_pair(tab, "Kiln", "Well")
+  choose_from_digs(tab, "Start a blank table")
+  for limit in ["leave this page", "another tab", "200 changes", "each move of a sort"] {
+    expect tab.has_text(css("dialog"), limit)
+  }
+}
