@@ -9,6 +9,7 @@ import ./rules/finds { PitId }
 import ./rules/pins { Pin }
 import ./samples { Sample, Study }
 
+pub const undo_limit = 200
 const day_book_length = 40
 const storage_key = "study"
 
@@ -32,7 +33,7 @@ fn stored_text() -> Text? { Storage.get(:local, storage_key) }
 var known_text = stored_text()
 
 var work = Work(@saved.value)
-var history = undo.History<Work>.new(max_steps: 200)
+var history = undo.History<Work>.new(max_steps: undo_limit)
 pub var is_sorting = false
 
 pub live study = @work.study

@@ -21,7 +21,7 @@ action open(study: Study, side: Side) {
   if bench.study.has_own_work() {
     is_sure = await dialog.confirm(
       "Replace {bench.study.title}?",
-      detail: "It has counts or pins of yours. Undo can bring it back, but only until you leave this page.",
+      detail: "It has counts or pins of yours. Undo can bring it back until you leave this page, change the dig in another tab, or make {bench.undo_limit} changes, counting each move of a sort.",
       accept: "Replace",
       is_destructive: true,
     )
