@@ -4,7 +4,7 @@ import storage
 import extra/undo
 import widgets/toasts
 import ./rules/dig { Dig, differs_by_standing, fits_better, has_same_finds }
-import ./rules/edits { Edit, keeps_order, pins_after }
+import ./rules/edits { Edit, keeps_order, keeps_the_rest, pins_after }
 import ./rules/finds { PitId }
 import ./rules/pins { Pin }
 import ./samples { Sample, Study }
@@ -119,10 +119,12 @@ pub fn set_aside(id: PitId, is_aside: Bool, what: Str) {
 
 // Changes the table of counts. Returns the reason if that would leave a name that won't do.
 pub fn enter(asked: Edit, what: Str) -> Text? {
+  claim (result is none) == (record called)
   claim before record(now, _) {
     last current returned was
       and now.pins == pins_after(asked, was.pins)
       and keeps_order(asked, now.pits, was.pits)
+      and keeps_the_rest(asked, now, was)
   }
 
   before = current()

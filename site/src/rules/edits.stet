@@ -26,7 +26,47 @@ pub spec fn keeps_order(change: Edit, now: [Pit], was: [Pit]) -> Bool {
   now.size >= was.size and every at, pit in was { now[at].id == pit.id }
 }
 
+spec fn renames_pit(change: Edit, id: PitId) -> Bool {
+  :correct(cells) = change else return false
+  any cell in cells { cell is :name(named, _) and named == id }
+}
+
+spec fn recounts(change: Edit, id: PitId, ware: Ware) -> Bool {
+  :correct(cells) = change else return false
+  any cell in cells {
+    cell is :count(pit, style, _) and pit == id and style == ware
+  }
+}
+
+// No pit, style, name or count is lost unless the edit names it, and no pit's standing changes.
+pub spec fn keeps_the_rest(change: Edit, now: Dig, was: Dig) -> Bool {
+  keeps_other_styles(change, now, was) and every pit in was.pits {
+    change == :remove_pit(pit.id) or any kept in now.pits {
+      kept.id == pit.id
+        and kept.is_aside == pit.is_aside
+        and (kept.name == pit.name or renames_pit(change, pit.id))
+        and every from, style in was.styles {
+          every to, same in now.styles {
+            same.ware != style.ware
+              or kept.counts[to] == pit.counts[from]
+              or recounts(change, pit.id, style.ware)
+          }
+        }
+    }
+  }
+}
+
+spec fn keeps_other_styles(change: Edit, now: Dig, was: Dig) -> Bool {
+  every style in was.styles {
+    change == :remove_style(style.ware) or any kept in now.styles {
+      kept.ware == style.ware
+        and (kept.name == style.name or change is :rename_style(ware, _) and ware == style.ware)
+    }
+  }
+}
+
 pub fn Edit.applied_to(self, take dig: Dig) -> Dig {
+  claim keeps_the_rest(self, result, dig)
   claim result.pins == pins_after(self, dig.pins)
   claim keeps_order(self, result.pits, dig.pits)
 

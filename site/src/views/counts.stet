@@ -66,9 +66,11 @@ view CountGrid() {
     on.open: Window.focus("remove-{value.id}"),
   )
 
-  // Every dig numbers its pits alike, so a row may come to show another pit while it's being edited.
+  // Every dig numbers its pits alike, so a row may come to show another pit while it's being
+  // edited.
   task drop_stray_edit {
-    run while @cursor.editing is some(open) and bench.dig.name_of(open.record.id) != open.record.name
+    run while @cursor.editing is some(open)
+      and bench.dig.name_of(open.record.id) != open.record.name
 
     @cursor.cancel()
   }
@@ -114,11 +116,7 @@ view StyleField(style: Style) {
 
   <div class="style-field">
     <Pot ware={style.ware} size={36}/>
-    <input
-      aria-label="Name of {style.name}"
-      value={edit @typed}
-      on.change={rename()}
-    />
+    <input aria-label="Name of {style.name}" value={edit @typed} on.change={rename()}/>
     <button
       class="ghost icon small"
       aria-label="Remove the style {style.name}"
