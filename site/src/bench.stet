@@ -3,7 +3,7 @@ import json
 import storage
 import extra/undo
 import widgets/toasts
-import ./rules/dig { Dig, differs_by_standing, fits_better, has_same_finds }
+import ./rules/dig { Dig, differs_by_standing, fits_better, has_same_finds, spares_shelves }
 import ./rules/edits { Edit, keeps_order, keeps_the_rest, pins_after }
 import ./rules/finds { PitId }
 import ./rules/pins { Pin }
@@ -54,6 +54,7 @@ fn current() -> Dig { @dig }
 pub fn improve(order: [PitId], what: Str) -> Bool {
   claim never uses save except [record]
   claim result == (record called)
+  claim result or Dig.improve(order: order) returned false
   claim before record(now, _) {
     last current returned was
       and has_same_finds(now, was)
@@ -82,11 +83,14 @@ pub fn arrange(order: [PitId], what: Str) {
 // Returns false if the pin is refused.
 pub fn pin(clue: Pin, what: Str) -> Bool {
   claim result == (record called)
+  claim result or Dig.pin(pin: clue) returned false
   claim before record(now, _) {
     last current returned was and has_same_finds(now, was) and every other: Pin {
       now.pins.has(other) == (was.pins.has(other) or other == clue)
     }
   }
+
+  claim before record(now, _) { last current returned was and spares_shelves(now, was) }
 
   var changed = current()
   if not changed.pin(clue) { return false }
@@ -95,6 +99,7 @@ pub fn pin(clue: Pin, what: Str) -> Bool {
 }
 
 pub fn unpin(clue: Pin, what: Str) {
+  claim record called
   claim before record(now, _) {
     last current returned was
       and now.pits == was.pits
@@ -108,6 +113,7 @@ pub fn unpin(clue: Pin, what: Str) {
 }
 
 pub fn set_aside(id: PitId, is_aside: Bool, what: Str) {
+  claim record called
   claim before record(now, _) {
     last current returned was and differs_by_standing(now, was, id, is_aside)
   }
@@ -120,6 +126,7 @@ pub fn set_aside(id: PitId, is_aside: Bool, what: Str) {
 // Changes the table of counts. Returns the reason if that would leave a name that won't do.
 pub fn enter(asked: Edit, what: Str) -> Text? {
   claim (result is none) == (record called)
+  claim last edits.problem_with returned problem and problem == result
   claim before record(now, _) {
     last current returned was
       and now.pins == pins_after(asked, was.pins)

@@ -195,6 +195,14 @@ pub fn Dig.improve(edit self, order: [PitId]) -> Bool {
   true
 }
 
+// Her order of the shelves is spoiled only if the pins won't let it be kept either way up.
+pub spec fn spares_shelves(now: Dig, was: Dig) -> Bool {
+  shelves = shelf_order(was.pits)
+  not (is_allowed(shelves, now.pins) or is_allowed(shelves.reversed(), now.pins))
+    or shelf_order(now.pits) == shelves
+    or shelf_order(now.pits) == shelves.reversed()
+}
+
 // Adds a pin, and moves the pits to suit it. Returns false if it contradicts the other pins, or
 // names a pit that isn't there.
 pub fn Dig.pin(edit self, pin: Pin) -> Bool {
@@ -207,12 +215,7 @@ pub fn Dig.pin(edit self, pin: Pin) -> Bool {
   // that's enough.
   claim if respects(old @pits, [pin]) { @pits == old @pits }
   claim if result and respects((old @pits).reversed(), @pins) { @pits == (old @pits).reversed() }
-
-  // So a pin spoils her order only if it can't be kept either way up.
-  spec shelves = shelf_order(old @pits)
-  claim if result and (is_allowed(shelves, @pins) or is_allowed(shelves.reversed(), @pins)) {
-    shelf_order(@pits) == shelves or shelf_order(@pits) == shelves.reversed()
-  }
+  claim if result { spares_shelves(self, old self) }
 
   // A true clue is never turned away.
   claim if not result and has_pit(@pits, pin.earlier) and has_pit(@pits, pin.later) {
@@ -232,7 +235,11 @@ pub fn Dig.pin(edit self, pin: Pin) -> Bool {
     @pits = turned
   } else if not respects(@pits, wanted) {
     pinned = Dig { ..self, pits: honor(@pits, wanted) else return false, pins: wanted }
-    self = pinned.either_way_up(@shelved().map(pit => pit.id))
+    shelves = @shelved().map(pit => pit.id)
+
+    // Without this step, the proof takes a long search.
+    prove identical(shelves[..], shelf_order(@pits))
+    self = pinned.either_way_up(shelves)
   }
 
   @pins = wanted
