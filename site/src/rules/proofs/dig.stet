@@ -36,8 +36,5 @@ proof fn only_one_order(ids: [PitId], order: [PitId]) {
 proof fn shelves_turn_too(pits: [Pit]) {
   claim shelf_order(pits.reversed()) == shelf_order(pits).reversed()
 
-  if pits.size > 0 {
-    shelves_turn_too(pits[1..])
-    prove pits.reversed() == pits[1..].reversed() + [pits[0]]
-  }
+  if pits.size > 0 { shelves_turn_too(pits[1..]) }
 }
