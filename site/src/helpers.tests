@@ -37,3 +37,16 @@ pub fn import_table(tab: BrowserTab, text: Str) {
   tab.type("Table", text)
   tab.click("Import")
 }
+
+// These fit at 100%, as they are or upside down.
+pub const five_pits = "Pit,A,B,C\nN,90,10,0\nO,60,35,5\nM,30,50,20\nQ,5,45,50\nS,0,10,90"
+
+pub fn set_aside(tab: BrowserTab, name: Str) {
+  tab.click("Look at {name}")
+  tab.click("Set it aside")
+}
+
+pub fn latest_download(tab: BrowserTab) -> Text {
+  file = tab.downloads().last() else panic("nothing was downloaded")
+  file.body.utf8() else panic("a download is text")
+}

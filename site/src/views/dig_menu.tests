@@ -1,6 +1,7 @@
 import test_tabs { css, open_tab, wait }
 import ../helpers {
-  choose_from_digs, import_table, pin_pair, score, shelves, sort_fully, type_in_cell,
+  choose_from_digs, five_pits, import_table, latest_download, pin_pair, score, set_aside, shelves,
+  sort_fully, type_in_cell,
 }
 
 with test_tabs
@@ -15,6 +16,24 @@ test "a table is imported, sorted and downloaded in its new order" {
   choose_from_digs(tab, "Download the counts, in order")
   expect tab.downloads()[0].body.utf8()
     == "\u{feff}Pit,Plain,Glazed\r\nSouth,2,8\r\nMidden,5,5\r\nNorth,9,1\r\n"
+}
+
+test "a pit that's set aside is downloaded under a divider, and is imported as set aside" {
+  tab = open_tab("/")
+  import_table(tab, five_pits)
+  choose_from_digs(tab, "Download the counts, in order")
+  expect latest_download(tab) == "\u{feff}{five_pits.replace("\n", "\r\n")}\r\n"
+
+  set_aside(tab, "M")
+  tab.click("Turn over")
+  choose_from_digs(tab, "Download the counts, in order")
+  expect latest_download(tab)
+    == "\u{feff}Pit,A,B,C\r\nS,0,10,90\r\nQ,5,45,50\r\nO,60,35,5\r\nN,90,10,0\r\nNot in the order\r\nM,30,50,20\r\n"
+
+  other = open_tab("/", browser: "other")
+  import_table(other, latest_download(tab))
+  expect shelves(other) == ["S", "Q", "O", "N"]
+  expect other.texts(css(".unshelved p")) == ["M is set aside, and left out of the fit"]
 }
 
 test "a bad table stays in the dialog to be mended" {
