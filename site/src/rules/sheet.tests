@@ -85,3 +85,26 @@ test "any names that the table takes come back from a download" (seed: u32) {
     if edits.problem_with(dig, dig_of([])) is none { expect read("\u{feff}{write(dig)}") == dig }
   }
 }
+
+fn finds_in(pits: [Pit]) -> List<(Text, List<Count>)> { pits.map(pit => (pit.name, pit.counts)) }
+
+test "a download comes back with the same finds, and the same shelves in the same order" (
+  seed: u32,
+) {
+  var rng = random.new(seed)
+  size = [1, 2, 5, max_pits][rng.below(4)]
+  var dig = dig_of(List.filled_by(size, _ => [Count(rng.below(2)), Count(rng.below(3))]))
+  dig.rename_pit(rng.below(size), "Not in the order")
+  for _ in 0..rng.below(size + 1) { dig.set_aside(rng.below(size), true) }
+  var order = dig.shelved().map(pit => pit.id)
+  rng.shuffle(edit order)
+  dig = dig.arranged(order)
+
+  back = read(write(dig))
+  expect back.styles == dig.styles and finds_in(back.pits).sorted() == finds_in(dig.pits).sorted()
+  expect finds_in(back.shelved()) == finds_in(dig.shelved())
+
+  // No other pit comes before a shelf, and one with no sherds is just empty.
+  expect back.pits[..order.size] == back.shelved()
+  expect back.pits[order.size..].all(pit => pit.is_aside == (pit.total() > 0))
+}
