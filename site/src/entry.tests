@@ -124,7 +124,7 @@ test "after a sort and with a style removed, a count goes to its own pit and sty
   expect tab.texts(css(".unshelved strong")) == ["South"]
   choose_from_digs(tab, "Download the counts, in order")
   expect tab.downloads()[0].body.utf8()
-    == "\u{feff}Pit,Plain,Glazed\r\nSouth,2,70\r\nMidden,5,5\r\nNorth,9,1\r\n"
+    == "\u{feff}Pit,Plain,Glazed\r\nMidden,5,5\r\nNorth,9,1\r\nNot in the order\r\nSouth,2,70\r\n"
 }
 
 test "mending a mistyped count doesn't bring back a count that she has undone since" {

@@ -10,6 +10,9 @@ pub data Unreadable { why: Text }
 // The heading over the pits' names in a download.
 const corner = "Pit"
 
+// Alone in its row, this comes between the shelves and the pits that are off them.
+const divider = "Not in the order"
+
 // The cells may be separated by commas, semicolons or tabs.
 pub fn read(text: Str) -> Dig {
   separator: csv.Separator = if is_download(text) { ',' } else { csv.guess_separator(text) }
@@ -18,17 +21,17 @@ pub fn read(text: Str) -> Dig {
   }
 
   rows = raw.map(row => tidy(row)).filter(row => not row.is_empty())
-  if rows.size < 2 or rows[0].size < 2 {
+  pit_count = rows.count(row => not is_divider(row)) - 1
+  if pit_count < 1 or rows[0].size < 2 {
     fail Unreadable { why: "A table needs a row of style names, and then a row for each pit." }
   }
 
-  if rows.size - 1 > max_pits {
-    fail Unreadable { why: "There's room for {max_pits} pits, and this has {rows.size - 1}." }
+  if pit_count > max_pits {
+    fail Unreadable { why: "There's room for {max_pits} pits, and this has {pit_count}." }
   }
 
   styles = read_styles(rows[0][1..])
-  var pits = List<Pit>()
-  for id, row in rows[1..] { pits.push(read_pit(id, row, styles)) }
+  pits = read_pits(rows[1..], styles)
   check_names(pits.map(pit => pit.name), "pit")
   Dig(styles, pits)
 }
@@ -66,6 +69,24 @@ fn read_styles(names: [Text]) -> List<Style> {
   styles
 }
 
+fn is_divider(row: [Text]) -> Bool { row.size == 1 and row[0] == divider }
+
+// Below the divider, a pit is set aside unless it's just empty.
+fn read_pits(rows: [List<Text>], styles: [Style]) -> List<Pit> {
+  var pits = List<Pit>(), is_below_divider = false
+  for row in rows {
+    if is_divider(row) {
+      is_below_divider = true
+      continue
+    }
+
+    pit = read_pit(pits.size, row, styles)
+    pits.push(Pit { ..pit, is_aside: is_below_divider and pit.total() > 0 })
+  }
+
+  pits
+}
+
 // A cell that's blank means that none were found.
 fn read_pit(id: PitId, row: [Text], styles: [Style]) -> Pit {
   name = row[0]
@@ -86,17 +107,21 @@ fn read_pit(id: PitId, row: [Text], styles: [Style]) -> Pit {
 
 fn read_count(cell: Str) -> Count? { Count.of(try cell.to_int()) }
 
-// The pits are written from the top shelf down.
+// The pits are written from the top shelf down, and then come any that are off the shelves.
 pub fn write(dig: Dig) -> Text {
   var out = csv.Writer.for_people(',')
   out.write_cell(corner)
   for style in dig.styles { out.write_cell(style.name) }
   out.end_row()
-  for pit in dig.pits {
-    out.write_cell(pit.name)
-    for count in pit.counts { out.write_cell("{count}") }
-    out.end_row()
-  }
-
+  for pit in dig.shelved() { write_pit(edit out, pit) }
+  others = dig.pits.filter(pit => not pit.is_shelved())
+  if not others.is_empty() { out.write_row([divider]) }
+  for pit in others { write_pit(edit out, pit) }
   out.take_text()
+}
+
+fn write_pit(edit out: csv.Writer, pit: Pit) {
+  out.write_cell(pit.name)
+  for count in pit.counts { out.write_cell("{count}") }
+  out.end_row()
 }

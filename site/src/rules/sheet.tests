@@ -35,6 +35,20 @@ test "totals aren't taken for finds" {
     == "Leave out the totals, or they'd be taken for a pit."
 }
 
+test "pits below the divider are set aside or empty, however a spreadsheet has saved it" {
+  text = "Pit,A,B\nN,9,1\nNot in the order{each("", ",,")}\nM,5,5\nE,0,0\nF"
+  expect read(text.replace(",", each(",", ";", "\t"))).pits.map(pit => (pit.name, pit.is_aside))
+    == [("N", false), ("M", true), ("E", false), ("F", false)]
+}
+
+test "the divider isn't a pit, unless it has counts" {
+  expect read("Pit,A\nNot in the order,{each(0, 3)}\nN,9").pits.map(pit => (pit.name, pit.is_aside))
+    == [("Not in the order", false), ("N", false)]
+  expect complaint("Pit,A\nNot in the order").starts_with("A table needs a row")
+  expect complaint("Pit,A\nNot in the order{"\nWell,1".repeat(61)}")
+    == "There's room for 60 pits, and this has 61."
+}
+
 test "a count is never guessed at" {
   cell = each("-1", "2.5", "lots", "1000000")
   expect complaint("Pit,A\nWell,{cell}").starts_with("Well has “{cell}” for A.")
@@ -46,10 +60,16 @@ test "a name that looks like a formula is disarmed, and comes back as it was" {
   expect read(write(dig)) == dig and read("\u{feff}{write(dig)}") == dig
 }
 
+// A download moves the empty pits to the end, and an import numbers the pits by their rows.
+fn with_empty_pits_last(dig: Dig) -> Dig {
+  pits = dig.pits.sorted_by(pit => pit.total() == 0)
+  Dig(dig.styles, List.filled_by(pits.size, id => Pit { ..pits[id], id }))
+}
+
 test "what's written reads back" (first: (Count, Count), others: List<(Count, Count)>) {
   rows = [first] + others[..min(others.size, max_pits - 1)]
   dig = dig_of(rows.map(((a, b)) => [a, b]))
-  expect read(write(dig)) == dig
+  expect read(write(dig)) == with_empty_pits_last(dig)
 }
 
 test "a download reads back, though its names have bars in them" {
@@ -82,7 +102,9 @@ test "any names that the table takes come back from a download" (seed: u32) {
     })
 
     dig = Dig(styles, pits)
-    if edits.problem_with(dig, dig_of([])) is none { expect read("\u{feff}{write(dig)}") == dig }
+    if edits.problem_with(dig, dig_of([])) is none {
+      expect read("\u{feff}{write(dig)}") == with_empty_pits_last(dig)
+    }
   }
 }
 
