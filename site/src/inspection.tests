@@ -1,5 +1,5 @@
 import test_tabs { css, open_tab, wait }
-import ./helpers { import_table, pin_pair, score, shelves, sort_fully }
+import ./helpers { five_pits, import_table, pin_pair, score, shelves, sort_fully }
 
 with test_tabs
 
@@ -30,6 +30,47 @@ test "a pit that's set aside leaves the fit, and can be put back" {
   expect tab.is_visible("Every pit on the shelves sits snugly.")
   tab.click("Put back Badger Sett")
   expect shelves(tab) == before and score(tab) == "94.1%"
+}
+
+test "a pit goes back where it fits best, though the shelves have moved, in one step of Undo" {
+  tab = open_tab("/")
+  import_table(tab, five_pits)
+  helpers.set_aside(tab, "M")
+  tab.click("Turn over")
+  tab.click("Put back M")
+  expect shelves(tab) == ["S", "Q", "M", "O", "N"] and score(tab) == "100.0%"
+  tab.click("Undo")
+  expect shelves(tab) == ["S", "Q", "O", "N"] and tab.is_visible("Put back M")
+}
+
+test "a pit goes back only where the pins allow" {
+  tab = open_tab("/")
+  import_table(tab, five_pits)
+  pin_pair(tab, "S", "N")
+  helpers.set_aside(tab, "M")
+  pin_pair(tab, "M", "S")
+  tab.click("Put back M")
+  expect shelves(tab) == ["N", "O", "Q", "S", "M"] and score(tab) == "77.9%"
+}
+
+test "a pit goes back to its old place if that's as good as any" {
+  tab = open_tab("/")
+  import_table(tab, "Pit,A,B\nN,9,1\nX,5,5\nY,5,5\nS,1,9")
+  helpers.set_aside(tab, "Y")
+  tab.click("Put back Y")
+  expect shelves(tab) == ["N", "X", "Y", "S"]
+}
+
+test "it keeps its old place through a pin that moves no shelf, and a reload" {
+  tab = open_tab("/")
+  import_table(tab, "Pit,A,B\nN,9,1\nX,5,5\nY,5,5\nZ,5,5\nS,1,9")
+  pin_pair(tab, "S", "N")
+  helpers.set_aside(tab, "Y")
+  pin_pair(tab, "Y", "S")
+  tab.click("Unpin Y before S")
+  tab.reload()
+  tab.click("Put back Y")
+  expect shelves(tab) == ["N", "X", "Y", "Z", "S"]
 }
 
 test "a closer look pauses the sorting, and the top pit has nothing above it" {
