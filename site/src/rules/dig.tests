@@ -136,3 +136,78 @@ test "counts stay with their styles as others come and go" {
   expect dig.styles.map(style => style.name) == ["Punctate", "Style 3"]
   expect dig.pits.map(pit => pit.counts) == [[1, 0], [8, 0], [5, 0]]
 }
+
+// The rule for putting a pit back, worked out the slow way from the ticket's words.
+
+fn slow_climb(dig: Dig, shelves: [PitId]) -> Int {
+  rows = shelves.filter_map(id => dig.pit(id)).map(pit => pit.counts.map(count => Int(count)))
+  var climbed = 0
+  for style in 0..dig.styles.size {
+    shares = [0] + rows.map(counts => counts[style] * 10_000 / counts.sum())
+    for at in 1..shares.size { climbed += max(0, shares[at] - shares[at - 1]) }
+  }
+
+  climbed
+}
+
+// The shelves with this pit in each place that the pins allow and that climbs least, highest first.
+fn best_orders(dig: Dig, id: PitId) -> List<List<PitId>> {
+  others = shelf_ids(dig)
+  allowed = List
+    .filled_by(others.size + 1, at => others[..at] + [id] + others[at..])
+    .filter(order => sunk(order, dig.pins) == order)
+  least = allowed.map(order => slow_climb(dig, order)).min()
+  allowed.filter(order => slow_climb(dig, order) == least)
+}
+
+fn keeps_sequence(now: [PitId], was: [PitId]) -> Bool {
+  now.filter(id => was.has(id)) == was.filter(id => now.has(id))
+}
+
+test "a pit goes back to a best place, and to its old one if that's as good and no shelf has moved" (
+  seed: u32,
+) {
+  // With so few sherds, places often tie.
+  var rng = random.new(seed)
+  var dig = dig_of(List.filled_by(7, _ => [Count(rng.below(2)), Count(rng.below(3))]))
+
+  // The shelves as they were when each pit was set aside, until one of them moves.
+  var left = Map<PitId, List<PitId>>()
+  for _ in 0..60 {
+    (before, pit) = (copy dig, copy dig.pits[rng.below(dig.pits.size)])
+    var order = shelf_ids(dig)
+    match rng.below(10) {
+      0 => {
+        if rng.below(2) == 0 { rng.shuffle(edit order) }
+        dig = dig.arranged(order)
+      }
+      1 | 2 => _ = dig.pin(Pin { earlier: pit.id, later: rng.below(7) })
+      3 => for pin in before.pins.filter(it => it.touches(pit.id)) { dig.unpin(pin) }
+      else => if pit.is_shelved() {
+        left[pit.id] = order
+        dig.set_aside(pit.id, true)
+      } else if pit.is_aside {
+        dig.set_aside(pit.id, false)
+        best = best_orders(before, pit.id)
+        expect best.has(shelf_ids(dig)) and dig.pins == before.pins
+        expect dig.pits.all(it => it.counts == before.pit(it.id)?.counts)
+
+        was = left.swap_remove(pit.id) else continue
+        if order == was.filter(id => id != pit.id) and best.has(was) {
+          expect shelf_ids(dig) == was
+        }
+
+        // If other pits have come and gone since, its old place may have become several.
+        old_places = List
+          .filled_by(order.size + 1, at => order[..at] + [pit.id] + order[at..])
+          .filter(it => keeps_sequence(it, was))
+        if not old_places.is_empty() and old_places.all(it => best.has(it)) {
+          expect old_places.has(shelf_ids(dig))
+        }
+      }
+    }
+
+    if not keeps_sequence(shelf_ids(dig), shelf_ids(before)) { left.clear() }
+    left.retain((_, was) => keeps_sequence(shelf_ids(dig), was))
+  }
+}
