@@ -24,7 +24,7 @@ import ./views/workspace { Workspace }
 claim never uses Storage.set except [bench.save]
 claim never uses bench.save except [bench.record, bench.open, bench.step_back, bench.step_forward]
 
-// Short of opening another dig, Undo and Redo, the dig changes only by way of six functions. Each
+// Short of opening another dig, Undo and Redo, the dig changes only by way of seven functions. Each
 // claims what it leaves alone, and any that's added here needs such a claim too.
 claim never uses bench.record except [
   bench.improve,
@@ -32,6 +32,7 @@ claim never uses bench.record except [
   bench.pin,
   bench.unpin,
   bench.set_aside,
+  bench.put_back,
   bench.enter,
 ]
 
@@ -50,7 +51,8 @@ claim never uses bench.unpin except [pin_panel.PinRow]
 // fit.
 claim never uses bench.arrange except [sorting.jumble, sorting.turn_over, sorting.move_by_hand]
 claim never uses bench.arrange except [toolbar.Toolbar, cabinet.Cabinet]
-claim never uses bench.set_aside except [CloserLook, loose_panel.UnshelvedPit]
+claim never uses bench.set_aside except [CloserLook]
+claim never uses bench.put_back except [loose_panel.UnshelvedPit]
 
 type Shortcut = undo | redo
 

@@ -3,7 +3,9 @@ import json
 import storage
 import extra/undo
 import widgets/toasts
-import ./rules/dig { Dig, differs_by_standing, fits_better, has_same_finds, spares_shelves }
+import ./rules/dig {
+  Dig, fits_better, has_same_finds, is_best_placed, is_put_back, is_set_aside, spares_shelves,
+}
 import ./rules/edits { Edit, keeps_order, keeps_the_rest, pins_after }
 import ./rules/finds { PitId }
 import ./rules/pins { Pin }
@@ -112,14 +114,23 @@ pub fn unpin(clue: Pin, what: Str) {
   change(changed, what)
 }
 
-pub fn set_aside(id: PitId, is_aside: Bool, what: Str) {
+pub fn set_aside(id: PitId, what: Str) {
+  claim record called
+  claim before record(now, _) { last current returned was and is_set_aside(now, was, id) }
+
+  var changed = current()
+  changed.set_aside(id)
+  change(changed, what)
+}
+
+pub fn put_back(id: PitId, what: Str) {
   claim record called
   claim before record(now, _) {
-    last current returned was and differs_by_standing(now, was, id, is_aside)
+    last current returned was and is_put_back(now, was, id) and is_best_placed(now, id)
   }
 
   var changed = current()
-  changed.set_aside(id, is_aside)
+  changed.put_back(id)
   change(changed, what)
 }
 

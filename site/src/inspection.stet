@@ -27,9 +27,9 @@ pub fn look_at(id: PitId) {
 
 pub fn look_away() { @inspected = none }
 
-pub fn set_aside(id: PitId, is_aside: Bool) {
-  name = bench.dig.name_of(id)
-  what = if is_aside { "You set {name} aside" } else { "You put {name} back" }
-  bench.set_aside(id, is_aside, what)
+pub fn set_aside(id: PitId) {
+  bench.set_aside(id, "You set {bench.dig.name_of(id)} aside")
   look_away()
 }
+
+pub fn put_back(id: PitId) { bench.put_back(id, "You put {bench.dig.name_of(id)} back") }

@@ -13,6 +13,9 @@ pub type Dig {
   // These run from the top shelf down. A pit that's off the shelves still has a place among them.
   pub readonly pits: List<Pit>,
   pub readonly pins: List<Pin> = [],
+  // For each pit that she has set aside, the shelves as they were just before. Its place among
+  // `pits` won't do, since a pin can change that without moving a shelf. This only settles ties.
+  old_shelves: Map<PitId, List<PitId>> = Map(),
 }
   claim respects(@pits, @pins)
   claim every pit in @pits { pit.counts.size == @styles.size }
@@ -31,6 +34,8 @@ pub fn Dig.new(take styles: List<Style>, take pits: List<Pit>) -> Dig {
 }
 
 fn has_pit(pits: [Pit], id: PitId) -> Bool { pits.any(pit => pit.id == id) }
+
+fn ids_of(pits: [Pit]) -> List<PitId> { pits.map(pit => pit.id) }
 
 pub fn Dig.pit(self, id: PitId) -> Pit? { @pits.first_where(pit => pit.id == id) }
 
@@ -267,20 +272,134 @@ pub fn Dig.unpin(edit self, pin: Pin) {
   @pins.retain(other => other != pin)
 }
 
-// That one pit is set aside or put back, and nothing else differs.
-pub spec fn differs_by_standing(now: Dig, was: Dig, id: PitId, is_aside: Bool) -> Bool {
+spec fn with_standing(pits: [Pit], id: PitId, is_aside: Bool) -> [Pit] {
+  pits.map(pit => if pit.id == id { Pit { ..pit, is_aside } } else { pit })
+}
+
+// That one pit is set aside, and no other pit, count or pin differs.
+pub spec fn is_set_aside(now: Dig, was: Dig, id: PitId) -> Bool {
   identical(now.styles, was.styles)
     and identical(now.pins, was.pins)
-    and now.pits == was.pits.map(pit => if pit.id == id { Pit { ..pit, is_aside } } else { pit })
+    and now.pits == with_standing(was.pits, id, true)
 }
 
-pub fn Dig.set_aside(edit self, id: PitId, is_aside: Bool) {
+pub fn Dig.set_aside(edit self, id: PitId) {
   claim @pits.size == old @pits.size and identical(@pins, old @pins)
-  claim differs_by_standing(self, old self, id, is_aside)
+  claim is_set_aside(self, old self, id)
 
   at = @pits.find_where(pit => pit.id == id) else return
-  @pits[at].is_aside = is_aside
+  @old_shelves[id] = ids_of(@shelved())
+  @pits[at].is_aside = true
 }
+
+spec fn other_shelves(pits: [Pit], id: PitId) -> [Pit] {
+  pits.filter(pit => pit.is_shelved()).filter(pit => pit.id != id)
+}
+
+// That one pit is no longer set aside. No count or pin differs, and the other shelves keep their
+// order.
+pub spec fn is_put_back(now: Dig, was: Dig, id: PitId) -> Bool {
+  identical(now.styles, was.styles)
+    and identical(now.pins, was.pins)
+    and is_permutation(now.pits, with_standing(was.pits, id, false))
+    and other_shelves(now.pits, id) == other_shelves(was.pits, id)
+}
+
+// No other place that the pins allow for this pit would leave the shelves with less climb.
+pub spec fn is_best_placed(dig: Dig, id: PitId) -> Bool {
+  (shelves, others) = (dig.pits.filter(pit => pit.is_shelved()), other_shelves(dig.pits, id))
+  every pit in shelves {
+    pit.id != id or every at in 0..=others.size {
+      tried = others[..at] + [pit] + others[at..]
+      not is_allowed(tried.map(it => it.id), dig.pins)
+        or fit.all_rises(shelves, dig.styles.size) <= fit.all_rises(tried, dig.styles.size)
+    }
+  }
+}
+
+pub fn Dig.put_back(edit self, id: PitId) {
+  claim is_put_back(self, old self, id)
+  claim is_best_placed(self, id)
+
+  at = @pits.find_where(pit => pit.id == id) else return
+  @pits[at].is_aside = false
+  old_shelves = @old_shelves.swap_remove(id) else []
+  shelves = @shelved()
+  proof standing_leaves_others(old @pits, id, false)
+  row = shelves.find_where(pit => pit.id == id) else return
+  best = @best_place(row, old_shelves)
+  spec before = self
+  @move_shelf(row, best)
+  proof best_move_places_best(self, before, row, best)
+}
+
+fn Dig.move_shelf(edit self, from: Int, to: Int) {
+  spec was = (old @pits).filter(pit => pit.is_shelved())
+  proved require 0 <= from < was.size and 0 <= to < was.size and may_move(was, from, to, @pins)
+  claim has_same_finds(self, old self) and identical(@pins, old @pins)
+  claim @pits.filter(pit => pit.is_shelved()) == exact_move(was, from, to)
+  claim other_shelves(@pits, was[from].id) == other_shelves(old @pits, was[from].id)
+
+  // Arranging would also move the rows of the pits that are off the shelves.
+  if from == to {
+    prove exact_move(was, from, to) == was
+    return
+  }
+
+  order = ids_of(moved(@shelved(), from, to))
+  prove identical(order[..], exact_move(was, from, to).map(pit => pit.id))
+  prove is_permutation(order, shelf_order(@pits))
+  @pits = @arranged(order).pits
+  proof moves_one_shelf(@pits, old @pits, from, to)
+}
+
+fn moved(pits: [Pit], from: Int, to: Int) -> List<Pit> {
+  require 0 <= from < pits.size and 0 <= to < pits.size
+  claim result == exact_move(pits, from, to) and is_permutation(result, pits)
+
+  others = pits[..from] + pits[from + 1..]
+  others[..to] + [pits[from]] + others[to..]
+}
+
+// Where the pit on this row of the shelves should go. A tie goes to its old place, or else to the
+// highest.
+fn Dig.best_place(self, row: Int, old_shelves: [PitId]) -> Int {
+  spec was = @pits.filter(pit => pit.is_shelved())
+  proved require 0 <= row < was.size
+  claim 0 <= result < was.size and may_move(was, row, result, @pins)
+  claim is_best_move(was, row, result, @pins, @styles.size)
+
+  shelves = @shelved()
+  var best: Int? = none, least = (0, 0)
+  for to in 0..shelves.size {
+    invariant if best is some(at) {
+      0 <= at < to
+        and may_move(was, row, at, @pins)
+        and least.0 == climb_after(was, row, at, @styles.size)
+    }
+
+    invariant every at in 0..to {
+      if may_move(was, row, at, @pins) {
+        best is not none and least.0 <= climb_after(was, row, at, @styles.size)
+      }
+    }
+
+    tried = moved(shelves, row, to)
+    prove is_permutation(ids_of(tried), shelf_order(@pits))
+    if @pin_against(ids_of(tried)) is not none { continue }
+
+    // Several places may suit the old shelves, if others have joined them, or if none were
+    // recorded. Its row is then the best guess.
+    rank = if not agree(ids_of(tried), old_shelves) { 2 } else if to == row { 0 } else { 1 }
+    cost = (fit.total_climb(tried, @styles.size), rank)
+    if best is none or cost < least { (best, least) = (some(to), cost) }
+  }
+
+  best else panic("the pins allow the place that it has")
+}
+
+// Whether the pits that are in both orders come in the same sequence.
+fn agree(a: [PitId], b: [PitId]) -> Bool { a.filter(id => b.has(id)) == b.filter(id => a.has(id)) }
 
 // The rest of this file is for entering counts.
 
@@ -336,6 +455,10 @@ pub fn Dig.remove_pit(edit self, id: PitId) {
   at = @pits.find_where(pit => pit.id == id) else return
   _ = @pits.remove(at)
   @pins.retain(pin => not pin.touches(id))
+
+  // A new pit may be given its id.
+  _ = @old_shelves.swap_remove(id)
+  for _, edit shelves in @old_shelves { shelves.retain(other => other != id) }
 }
 
 pub fn Dig.spare_ware(self) -> Ware? {

@@ -29,7 +29,7 @@ test "the first pin turns the stack over if it has to, and a later one moves a p
 test "pins hold by way of a pit that's set aside" {
   var dig = three_pits()
   expect dig.pin(Pin { earlier: 2, later: 1 }) and dig.pin(Pin { earlier: 1, later: 0 })
-  dig.set_aside(1, true)
+  dig.set_aside(1)
   expect dig.shelf_pins() == [Pin { earlier: 2, later: 0 }]
   expect shelf_ids(dig.arranged([2, 0])) == [0, 2]
   expect dig.pin_against([2, 0]) == Pin { earlier: 2, later: 0 }
@@ -45,7 +45,7 @@ test "a pit that's off the shelves makes way for any order of those that are on 
 
 test "pins hold along a run of pits that are off the shelves, but not across a fork" {
   var dig = dig_of([[9, 1], [0, 0], [2, 8], [0, 0], [5, 5]])
-  dig.set_aside(2, true)
+  dig.set_aside(2)
   for (earlier, later) in [(4, 3), (3, 2), (1, 0), (1, 2)] {
     expect dig.pin(Pin { earlier, later })
   }
@@ -137,7 +137,77 @@ test "counts stay with their styles as others come and go" {
   expect dig.pits.map(pit => pit.counts) == [[1, 0], [8, 0], [5, 0]]
 }
 
-// The rule for putting a pit back, worked out the slow way from the ticket's words.
+// Each of the three in the middle fits as well in any of their places.
+fn triplets() -> Dig { dig_of([[9, 1], [5, 5], [5, 5], [5, 5], [1, 9]]) }
+
+test "neighbors that are set aside go back as they were, whichever goes first" {
+  var dig = triplets()
+  for id in each([1, 2, 3], [3, 2, 1], [2, 1, 3]) { dig.set_aside(id) }
+  for id in each([1, 2, 3], [3, 2, 1], [3, 1, 2]) { dig.put_back(id) }
+  expect shelf_ids(dig) == [0, 1, 2, 3, 4]
+}
+
+test "once the shelves have moved, a tie goes to the highest place" {
+  var dig = triplets()
+  dig.set_aside(2)
+  if each(true, false) {
+    dig = dig.arranged([4, 3, 1, 0])
+  } else {
+    expect dig.pin(Pin { earlier: 0, later: 4 })
+  }
+
+  dig.put_back(2)
+  expect shelf_ids(dig) == [4, 2, 3, 1, 0]
+}
+
+test "a pit's old place stays between its old neighbors, though another comes back above them" {
+  var dig = dig_of([[5, 5], [5, 5], [5, 5], [9, 1]])
+  for id in [3, 1, 0] { dig.set_aside(id) }
+  expect dig.pin(Pin { earlier: 0, later: 3 }) and dig.pin(Pin { earlier: 2, later: 3 })
+  for id in [3, 0, 1] { dig.put_back(id) }
+  expect shelf_ids(dig) == [3, 0, 1, 2]
+}
+
+test "a pit's old place outlasts the pit above it, and doesn't follow a new one with the same id" {
+  var dig = triplets()
+  dig.set_aside(3)
+  dig.remove_pit(2)
+  dig.add_pit()
+  dig.set_count(2, :dotted, 9)
+  dig.put_back(3)
+  expect shelf_ids(dig) == [0, 1, 3, 4, 2]
+}
+
+test "a dig that was saved with no record of old places goes by its rows" {
+  var dig = json.decode<Dig>(
+    `{"styles":[{"ware":"corded","name":"A"}],"pins":[],"pits":[`
+      + `{"id":0,"name":"X","counts":[1],"is_aside":false},`
+      + `{"id":1,"name":"Y","counts":[1],"is_aside":true},`
+      + `{"id":2,"name":"Z","counts":[1],"is_aside":false}]}`
+  )
+  expect shelf_ids(dig) == [0, 2]
+  dig.put_back(1)
+  expect shelf_ids(dig) == [0, 1, 2]
+}
+
+test "a pit that's put back obeys a chain through a pit that's off the shelves" {
+  var dig = dig_of([[9, 1], [5, 5], [1, 9], [0, 0]])
+  dig.set_aside(1)
+  expect dig.pin(Pin { earlier: 2, later: 0 }) and dig.pin(Pin { earlier: 3, later: 2 })
+  expect dig.pin(Pin { earlier: 1, later: 3 })
+  dig.put_back(1)
+  expect shelf_ids(dig) == [0, 2, 1]
+}
+
+test "a pit whose counts were cleared while it was set aside comes back just empty" {
+  var dig = triplets()
+  dig.set_aside(2)
+  for style in copy dig.styles { dig.set_count(2, style.ware, 0) }
+  dig.put_back(2)
+  expect shelf_ids(dig) == [0, 1, 3, 4] and not dig.pits.any(pit => pit.is_aside)
+}
+
+// The rule for putting a pit back, worked out the slow way by trying every place.
 
 fn slow_climb(dig: Dig, shelves: [PitId]) -> Int {
   rows = shelves.filter_map(id => dig.pit(id)).map(pit => pit.counts.map(count => Int(count)))
@@ -185,9 +255,9 @@ test "a pit goes back to a best place, and to its old one if that's as good and 
       3 => for pin in before.pins.filter(it => it.touches(pit.id)) { dig.unpin(pin) }
       else => if pit.is_shelved() {
         left[pit.id] = order
-        dig.set_aside(pit.id, true)
+        dig.set_aside(pit.id)
       } else if pit.is_aside {
-        dig.set_aside(pit.id, false)
+        dig.put_back(pit.id)
         best = best_orders(before, pit.id)
         expect best.has(shelf_ids(dig)) and dig.pins == before.pins
         expect dig.pits.all(it => it.counts == before.pit(it.id)?.counts)

@@ -32,7 +32,7 @@ test "a stack that's upside down but for one pinned pair is put right" {
 test "on five pits, it does as well as trying every order" (seed: u32, pairs: List<(Few, Few)>) {
   var dig = random_dig(seed, 6)
   for (earlier, later) in pairs { _ = dig.pin(Pin { earlier, later }) }
-  dig.set_aside(2, true)
+  dig.set_aside(2)
   best = every_order(shelf_ids(dig)).map(order => dig.arranged(order).climb()).min()
   expect sorted(dig).climb() == best
   expect least_climb(dig) == best
@@ -45,7 +45,7 @@ fn pinned_dig(seed: u32, shelf_count: Size) -> Dig {
     _ = dig.pin(Pin { earlier: rng.below(dig.pits.size), later: rng.below(dig.pits.size) })
   }
 
-  for id in [0, 1] { dig.set_aside(id, true) }
+  for id in [0, 1] { dig.set_aside(id) }
   dig
 }
 

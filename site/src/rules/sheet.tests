@@ -117,7 +117,7 @@ test "a download comes back with the same finds, and the same shelves in the sam
   size = [1, 2, 5, max_pits][rng.below(4)]
   var dig = dig_of(List.filled_by(size, _ => [Count(rng.below(2)), Count(rng.below(3))]))
   dig.rename_pit(rng.below(size), "Not in the order")
-  for _ in 0..rng.below(size + 1) { dig.set_aside(rng.below(size), true) }
+  for _ in 0..rng.below(size + 1) { dig.set_aside(rng.below(size)) }
   var order = dig.shelved().map(pit => pit.id)
   rng.shuffle(edit order)
   dig = dig.arranged(order)

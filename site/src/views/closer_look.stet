@@ -39,7 +39,7 @@ pub view CloserLook(pit: Pit) {
     <p class="finding">{finding(pit, @neighbors)}</p>
     <Comparison pit={pit} neighbors={@neighbors}/>
     <footer>
-      <button on.click={inspection.set_aside(pit.id, true)}>"Set it aside"</button>
+      <button on.click={inspection.set_aside(pit.id)}>"Set it aside"</button>
       <button class="primary" autofocus on.click={inspection.look_away()}>
         "Leave it on the shelf"
       </button>

@@ -52,11 +52,7 @@ view UnshelvedPit(pit: Pit) {
       </small>
     </p>
     if pit.is_aside {
-      <button
-        class="small"
-        aria-label="Put back {pit.name}"
-        on.click={inspection.set_aside(pit.id, false)}
-      >
+      <button class="small" aria-label="Put back {pit.name}" on.click={inspection.put_back(pit.id)}>
         "Put back"
       </button>
     }

@@ -38,3 +38,95 @@ proof fn shelves_turn_too(pits: [Pit]) {
 
   if pits.size > 0 { shelves_turn_too(pits[1..]) }
 }
+
+spec fn exact_move(pits: [Pit], from: Int, to: Int) -> [Pit] {
+  require 0 <= from < pits.size and 0 <= to < pits.size
+
+  pits.without(from)[..to] + [pits[from]] + pits.without(from)[to..]
+}
+
+spec fn may_move(shelves: [Pit], from: Int, to: Int, clues: [Pin]) -> Bool {
+  require 0 <= from < shelves.size and 0 <= to < shelves.size
+
+  is_allowed(exact_move(shelves, from, to).map(pit => pit.id), clues)
+}
+
+spec fn climb_after(shelves: [Pit], from: Int, to: Int, style_count: Int) -> Int {
+  require 0 <= from < shelves.size and 0 <= to < shelves.size
+
+  fit.all_rises(exact_move(shelves, from, to), style_count)
+}
+
+spec fn is_best_move(shelves: [Pit], from: Int, to: Int, clues: [Pin], style_count: Int) -> Bool {
+  require 0 <= from < shelves.size and 0 <= to < shelves.size
+
+  every other in 0..shelves.size {
+    not may_move(shelves, from, other, clues)
+      or climb_after(shelves, from, to, style_count)
+        <= climb_after(shelves, from, other, style_count)
+  }
+}
+
+proof fn best_move_places_best(after: Dig, before: Dig, from: Int, to: Int) {
+  spec was = before.pits.filter(pit => pit.is_shelved())
+
+  require 0 <= from < was.size and 0 <= to < was.size
+  require is_best_move(was, from, to, after.pins, after.styles.size)
+  require after.pits.filter(pit => pit.is_shelved()) == exact_move(was, from, to)
+  require other_shelves(after.pits, was[from].id) == other_shelves(before.pits, was[from].id)
+
+  claim is_best_placed(after, was[from].id)
+
+  prove was.all_distinct(pit => pit.id)
+  only_one_goes(was, from)
+  (now, others) =
+    (after.pits.filter(pit => pit.is_shelved()), other_shelves(after.pits, was[from].id))
+  prove identical(others, was.without(from))
+  prove identical(now, exact_move(was, from, to))
+  prove is_permutation(now, was)
+  prove every pit in now { pit.id != was[from].id or identical(pit, was[from]) }
+  prove every at in 0..=others.size {
+    identical(others[..at] + [was[from]] + others[at..], exact_move(was, from, at))
+  }
+}
+
+proof fn standing_leaves_others(pits: [Pit], id: PitId, is_aside: Bool) {
+  claim other_shelves(with_standing(pits, id, is_aside), id) == other_shelves(pits, id)
+
+  if pits.size > 0 { standing_leaves_others(pits[..pits.size - 1], id, is_aside) }
+}
+
+// If the shelves' ids are those of a move, then that pit has moved and no other has.
+proof fn moves_one_shelf(after: [Pit], before: [Pit], from: Int, to: Int) {
+  spec was = before.filter(pit => pit.is_shelved())
+
+  require is_permutation(after, before) and has_distinct_ids(before)
+  require 0 <= from < was.size and 0 <= to < was.size
+  require shelf_order(after) == exact_move(was, from, to).map(pit => pit.id)
+
+  claim after.filter(pit => pit.is_shelved()) == exact_move(was, from, to)
+  claim other_shelves(after, was[from].id) == was.without(from)
+  claim other_shelves(before, was[from].id) == was.without(from)
+
+  (now, wanted) = (after.filter(pit => pit.is_shelved()), exact_move(was, from, to))
+  prove was.all_distinct(pit => pit.id)
+  prove is_permutation(now, was) and is_permutation(wanted, was)
+  same_ids_same_pits(now, wanted)
+  only_one_goes(was, from)
+  permutation_distinct(wanted, was, pit => pit.id)
+  only_one_goes(wanted, to)
+  prove wanted.without(to) == was.without(from)
+}
+
+proof fn same_ids_same_pits(a: [Pit], b: [Pit]) {
+  require is_permutation(a, b) and a.all_distinct(pit => pit.id)
+  require a.map(pit => pit.id) == b.map(pit => pit.id)
+  claim a == b
+
+  prove every at in 0..a.size { a[at] == b[at] } by { prove a.has(b[at]) and a[at].id == b[at].id }
+}
+
+proof fn only_one_goes(pits: [Pit], at: Int) {
+  require 0 <= at < pits.size and pits.all_distinct(pit => pit.id)
+  claim pits.filter(pit => pit.id != pits[at].id) == pits.without(at)
+}
