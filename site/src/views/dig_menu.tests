@@ -47,6 +47,19 @@ test "a bad table stays in the dialog to be mended" {
   expect shelves(tab) == ["North", "South", "Midden"]
 }
 
+test "a table with no headings is refused, and numbered styles need Pit in the corner" {
+  tab = open_tab("/")
+  before = shelves(tab)
+  import_table(tab, "N,9,1\nS,2,8\nM,5,5\nQ,1,9")
+  expect shelves(tab) == before and tab.is_disabled("Undo")
+  expect tab.is_visible(
+    "A table needs a row of style names first. Styles that are numbered need “Pit” in the corner."
+  )
+  tab.type("Table", "Pit,1,2\nN,9,1\nS,2,8")
+  tab.click("Import")
+  expect shelves(tab) == ["N", "S"] and tab.texts(css(".style")) == ["1", "2"]
+}
+
 test "a blank table has bare shelves until a count is typed" {
   tab = open_tab("/")
   choose_from_digs(tab, "Start a blank table")
