@@ -28,6 +28,25 @@ test "a mistake gets a sentence that says what's wrong" {
   expect complaint("Pit,A{"\nWell,1".repeat(61)}") == "There's room for 60 pits, and this has 61."
 }
 
+test "any table that has lost its headings is refused for that" (seed: u32) {
+  var rng = random.new(seed), lines = List<Text>()
+  cells: List<Text> = ["", "0", "7", " 7", "12", "999999"]
+  (separator, width) = ([",", ";", "\t"][rng.below(3)], 1 + rng.below(13))
+  for row in 0..[1, 2, 5, 62][rng.below(4)] {
+    name: Text = ["Pit {row}", "{row}", "Pits"][rng.below(3)]
+    lines.push(([name] + List.filled_by(width, _ => cells[rng.below(cells.size)])).join(separator))
+  }
+
+  expect complaint(lines.join("\n")).contains("Styles that are numbered need “Pit” in the corner.")
+}
+
+test "a first row is headings if its corner is blank or Pit, or any of its names isn't a count" {
+  expect read("{each("", "Pit", "PIT", " pit ", "\u{feff}Pit")},1,2\nN,9,1").styles
+      .map(it => it.name)
+    == ["1", "2"]
+  expect read("Trench,1,{each("2a", "2.5", "-2", "1000000")}\nN,9,1").pits.size == 1
+}
+
 test "totals aren't taken for finds" {
   expect complaint("Pit,A,Total\nWell,1,1")
     == "Leave out the totals, or they'd be taken for a style."
