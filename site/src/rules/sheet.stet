@@ -21,6 +21,12 @@ pub fn read(text: Str) -> Dig {
   }
 
   rows = raw.map(row => tidy(row)).filter(row => not row.is_empty())
+  if rows.first() is some(first) and looks_like_pit(first) {
+    fail Unreadable {
+      why: "A table needs a row of style names first. Styles that are numbered need “{corner}” in the corner.",
+    }
+  }
+
   pit_count = rows.count(row => not is_divider(row)) - 1
   if pit_count < 1 or rows[0].size < 2 {
     fail Unreadable { why: "A table needs a row of style names, and then a row for each pit." }
@@ -47,6 +53,12 @@ fn tidy(row: [Text]) -> List<Text> {
   var cells = row.map(cell => csv.unescape_formula(unicode.trim(cell)))
   while cells.last() == "" { _ = cells.pop() }
   cells
+}
+
+// Taking such a row for the headings would lose the pit.
+fn looks_like_pit(row: [Text]) -> Bool {
+  not (row[0].is_empty() or row[0].equals_no_case_ascii(corner))
+    and row[1..].all(cell => cell.is_empty() or read_count(cell) is not none)
 }
 
 fn check_names(names: [Text], noun: Str) {
