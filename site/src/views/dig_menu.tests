@@ -60,6 +60,20 @@ test "a table with no headings is refused, and numbered styles need Pit in the c
   expect shelves(tab) == ["N", "S"] and tab.texts(css(".style")) == ["1", "2"]
 }
 
+test "a Grand Total or a Sum is refused, but a Sump is a pit" {
+  tab = open_tab("/")
+  before = shelves(tab)
+  import_table(tab, "Pit,A,B,Grand Total\nN,9,1,10\nS,2,8,10")
+  expect tab.is_visible("Leave out the totals, or they'd be taken for a style.")
+  tab.type("Table", "Pit,A,B\nN,9,1\nS,2,8\nSUM,11,9")
+  tab.click("Import")
+  expect tab.is_visible("Leave out the totals, or they'd be taken for a pit.")
+  expect shelves(tab) == before and tab.is_disabled("Undo")
+  tab.type("Table", "Pit,A,B\nSump,9,1\nS,2,8")
+  tab.click("Import")
+  expect shelves(tab) == ["Sump", "S"]
+}
+
 test "a blank table has bare shelves until a count is typed" {
   tab = open_tab("/")
   choose_from_digs(tab, "Start a blank table")
