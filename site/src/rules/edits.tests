@@ -1,7 +1,29 @@
+import random
 import ./finds { Style }
+import ./helpers { dig_of }
+import ./sheet
+
+const names_of_totals: List<Text> = ["Total", "Totals", "Sum", "Subtotal", "Grand Total"]
 
 test "a dig that was saved with its totals can be edited, and rid of them one at a time" {
-  dig = Dig([Style { ware: :corded, name: "Total" }], [Pit { id: 0, name: "Total", counts: [1] }])
+  name = names_of_totals[each(0..5)]
+  dig = Dig([Style { ware: :corded, name }], [Pit { id: 0, name, counts: [1] }])
   change: Edit = each(:add_pit, :remove_pit(0), :rename_style(:corded, "Plain"))
   expect problem_with(change.applied_to(dig), dig) is none
+}
+
+test "the table and an import refuse every name for totals, in any capitals" (seed: u32) {
+  var rng = random.new(seed), name = ""
+  for letter in names_of_totals[rng.below(names_of_totals.size)].chars {
+    name.add(if rng.below(2) == 0 { "{letter}".upper_ascii() } else { "{letter}".lower_ascii() })
+  }
+
+  dig = dig_of([[9, 1], [2, 8]])
+  changes: List<Edit> = [:correct([:name(1, name)]), :rename_style(:dotted, name)]
+  for change in changes {
+    changed = change.applied_to(dig)
+    why = problem_with(changed, dig) else ""
+    expect why.starts_with("Leave out the totals")
+    expect sheet.read(sheet.write(changed)) fails sheet.Unreadable { why }
+  }
 }
