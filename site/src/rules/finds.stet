@@ -90,6 +90,10 @@ pub fn column(pits: [Pit], style: Int) -> List<Share> {
   pits.map(pit => pit.share(style))
 }
 
+fn is_name_of_totals(name: Str) -> Bool {
+  name.lower_ascii() is "total" | "totals" | "sum" | "subtotal" | "grand total"
+}
+
 // Says what's wrong if a name is blank, is there twice, whatever its capitals, or is that of a
 // spreadsheet's totals. A dig that was saved with its totals can still be edited, so those are let
 // off if they're among the names that it `had`.
@@ -100,7 +104,7 @@ pub fn naming_problem(names: [Text], noun: Str, had: [Text] = []) -> Text? {
     if not seen.add(unicode.name_key(name)) { return "Two {noun}s can't both be called {name}." }
 
     // Totals would pass for one more pit or style, and skew the order.
-    if name.lower_ascii() is "total" | "totals" and not had.has(name) {
+    if is_name_of_totals(name) and not had.has(name) {
       return "Leave out the totals, or they'd be taken for a {noun}."
     }
   }
