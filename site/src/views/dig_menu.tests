@@ -187,6 +187,26 @@ test "saved text that can't be read gives way to the sample" {
   expect shelves(tab).size == 13
 }
 
+const unread_notice = "Your saved dig couldn't be read, so this is a sample."
+
+test "she's told if her saved dig can't be read, and can download its text after working on" {
+  tab = open_tab("/")
+  expect not tab.is_visible(unread_notice)
+  import_table(tab, five_pits)
+  saved = tab.stored(:local, "study") else ""
+  left = saved[..saved.size - 20]
+  tab.store(:local, "study", left, is_heard: false)
+  tab.reload()
+  expect tab.is_visible("Dig: Heron Fen") and tab.is_visible(unread_notice)
+  tab.click("Jumble")
+  wait(1m)
+  expect tab.is_visible(unread_notice)
+  tab.click("Download the saved text")
+  expect latest_download(tab) == left
+  tab.reload()
+  expect not tab.is_visible(unread_notice)
+}
+
 test "an import that she doesn't confirm keeps both her dig and her pasted text" {
   tab = open_tab("/")
   pin_pair(tab, "Kiln", "Well")
