@@ -15,6 +15,7 @@ import ./views/help { Help }
 import ./views/loose_panel { LoosePanel }
 import ./views/pin_panel { PinPanel }
 import ./views/pottery { Patterns }
+import ./views/rescue_notice { RescueNotice }
 import ./views/toolbar { UndoButtons }
 import ./views/workspace { Workspace }
 
@@ -85,6 +86,7 @@ view Page() {
       </hgroup>
       <div class="row"><DigMenu/><Help/><UndoButtons/></div>
     </header>
+    if bench.unread_text is some(text) { <RescueNotice text={text}/> }
     <main>
       <Workspace/>
       <aside><FitPanel/><LoosePanel/><PinPanel/></aside>

@@ -34,6 +34,9 @@ fn stored_text() -> Text? { Storage.get(:local, storage_key) }
 // What was in the browser's storage when this tab last read or wrote it.
 var known_text = stored_text()
 
+// Saved text that couldn't be read. It's held here since the next save writes over it.
+pub var unread_text: Text? = if @saved.is_unreadable { @known_text } else { none }
+
 var work = Work(@saved.value)
 var history = undo.History<Work>.new(max_steps: undo_limit)
 pub var is_sorting = false
@@ -47,6 +50,8 @@ pub live can_undo = @history.can_undo()
 pub live can_redo = @history.can_redo()
 
 pub fn set_sorting(is_on: Bool) { @is_sorting = is_on }
+
+pub fn forget_unread_text() { @unread_text = none }
 
 // Each kind of change has a function below, which starts from this. A proof can't follow a var, so
 // it's by this call that their claims know what was on the bench.
@@ -222,5 +227,7 @@ fn follow_other_tab() {
   @is_sorting = false
   @history.clear()
   @known_text = stored_text()
-  @work = Work(json.try_decode<Study>(@known_text else "") else first_study())
+  found = json.try_decode<Study>(@known_text else "")
+  if found is none and @known_text is not none { @unread_text = @known_text }
+  @work = Work(found else first_study())
 }

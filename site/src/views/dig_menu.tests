@@ -223,12 +223,13 @@ test "however unreadable text arrives, and whatever is wrong with it, she can ha
   ]
   arrival = Arrival.all[each(0..3)]
   for text in damaged {
+    before = shelves(tab)
     tab.store(:local, "study", text, is_heard: arrival == :from_another_tab)
-    match arrival {
-      :at_load => tab.reload()
-      :from_another_tab => wait(1s)
-      :while_asleep => tab.click("Jumble")
-    }
+
+    // An open tab keeps its dig until it looks before a save.
+    wait(1s)
+    expect shelves(tab) == before
+    if arrival == :at_load { tab.reload() } else { tab.click("Jumble") }
 
     expect shelves(tab).size == 13 and tab.is_visible(unread_notice)
     tab.click("Download the saved text")
