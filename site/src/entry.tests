@@ -1,6 +1,6 @@
 import test_tabs { BrowserTab, css, open_tab, wait }
 import ./helpers {
-  cell, choose_from_digs, import_table, pin_pair, shelves, sort_fully, type_in_cell,
+  cell, choose_from_digs, five_pits, import_table, pin_pair, shelves, sort_fully, type_in_cell,
 }
 
 with test_tabs
@@ -67,6 +67,27 @@ test "a new pit waits for its counts, and a removed one takes its pins along" {
   expect tab.count(css(".pins li")) == 0
   tab.click("Undo")
   expect tab.texts(css(".pins li")) == ["Well before Kiln"]
+}
+
+fn notices(tab: BrowserTab) -> List<Text> {
+  tab.texts(css("[aria-label=Notifications] [data-kind]"))
+}
+
+test "she's told when a removed pit takes pins with it, and what they implied goes too" {
+  tab = open_tab("/")
+  import_table(tab, five_pits)
+  pin_pair(tab, "S", "M")
+  pin_pair(tab, "M", "N")
+  tab.click("Counts")
+  tab.click("Remove M")
+  expect notices(tab) == ["You removed M, and 2 pins went with it."]
+  expect tab.count(css(".pins li")) == 0
+  wait(10s)
+  tab.click("Remove O")
+  expect notices(tab).is_empty()
+  tab.click("Shelves")
+  expect shelves(tab) == ["N", "Q", "S"]
+  expect tab.texts(css(".end-label")) == ["Undated end", "Undated end"]
 }
 
 test "a pit can be removed by the keys" {
