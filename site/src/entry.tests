@@ -70,7 +70,7 @@ test "a new pit waits for its counts, and a removed one takes its pins along" {
 }
 
 fn notices(tab: BrowserTab) -> List<Text> {
-  tab.texts(css("[aria-label=Notifications] [data-kind]"))
+  tab.texts(css("[aria-label=Notifications] [data-kind]")).map(text => text.replace(" ×", ""))
 }
 
 test "she's told when a removed pit takes pins with it, and what they implied goes too" {
@@ -88,6 +88,39 @@ test "she's told when a removed pit takes pins with it, and what they implied go
   tab.click("Shelves")
   expect shelves(tab) == ["N", "Q", "S"]
   expect tab.texts(css(".end-label")) == ["Undated end", "Undated end"]
+}
+
+test "whichever pit is removed, a notice counts just the pins that have left the list" {
+  set_time_limit(120s)
+  tab = open_tab("/")
+  import_table(tab, five_pits)
+  for (earlier, later) in [("S", "M"), ("Q", "M"), ("M", "N"), ("S", "Q")] {
+    pin_pair(tab, earlier, later)
+  }
+
+  helpers.set_aside(tab, "Q")
+  tab.click("Counts")
+  for name in ["N", "O", "M", "Q", "S"] {
+    tab.click("Remove {name}")
+    expect notices(tab) == match 4 - tab.count(css(".pins li")) {
+      0 => []
+      1 => ["You removed {name}, and 1 pin went with it."]
+      gone => ["You removed {name}, and {gone} pins went with it."]
+    }
+
+    tab.click("Undo")
+    wait(10s)
+  }
+}
+
+test "no pins are said to have gone if another tab's work stops the removal" {
+  (tab, other) = (open_tab("/"), open_tab("/", browser: "other"))
+  import_table(other, "Pit,A\nNorth,1")
+  pin_pair(tab, "Well", "Orchard")
+  tab.click("Counts")
+  tab.store(:local, "study", other.stored(:local, "study"), is_heard: false)
+  tab.click("Remove Well")
+  expect notices(tab) == ["Another tab had changed the dig. Here it is now, so please try again."]
 }
 
 test "a pit can be removed by the keys" {
