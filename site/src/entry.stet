@@ -14,7 +14,15 @@ pub fn correct(cells: [Correction]) { enter("You edited the table", :correct(cel
 pub fn add_pit() { enter("You added a pit", :add_pit) }
 
 pub fn remove_pit(id: PitId) {
-  enter("You removed {bench.dig.name_of(id)}", :remove_pit(id))
+  (what, change) = ("You removed {bench.dig.name_of(id)}", Edit.remove_pit(id))
+  remaining = change.applied_to(bench.dig)
+  lost = bench.dig.pins.size - remaining.pins.size
+  enter(what, change)
+
+  // The bench may have followed another tab instead.
+  if lost > 0 and bench.dig == remaining {
+    toasts.show("{what}, and {lost.with_noun("pin", "pins")} went with it.", kind: :warning)
+  }
 }
 
 pub fn add_style() { enter("You added a style", :add_style) }
