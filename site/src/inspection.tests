@@ -32,6 +32,18 @@ test "a pit that's set aside leaves the fit, and can be put back" {
   expect shelves(tab) == before and score(tab) == "94.1%"
 }
 
+test "when alike misfits hide each other, the page says only what it has checked" {
+  tab = open_tab("/")
+  import_table(
+    tab,
+    "Pit,A,B,C\nP1,50,0,50\nP2,60,20,20\nP3,70,10,20\nP4,70,30,0\nP5,40,50,10\nP6,10,70,20",
+  )
+  expect score(tab) == "86.3%" and tab.is_visible("Settled. The search finds no better order.")
+  expect tab.count(css(".loose")) == 0
+  expect tab.texts(css("[aria-label='Shaken loose'] p"))
+    == ["No single pit, or pair of neighbors, fits badly enough to shake loose."]
+}
+
 test "a pit goes back where it fits best, though the shelves have moved, in one step of Undo" {
   tab = open_tab("/")
   import_table(tab, five_pits)
