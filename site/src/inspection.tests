@@ -27,7 +27,7 @@ test "a pit that's set aside leaves the fit, and can be put back" {
   tab.click("Look at Badger Sett")
   tab.click("Set it aside")
   expect shelves(tab) == before.filter(name => name != "Badger Sett") and score(tab) == "100.0%"
-  expect tab.is_visible("Every pit on the shelves sits snugly.")
+  expect tab.is_visible("No single pit, or pair of neighbors, fits badly enough to shake loose.")
   tab.click("Put back Badger Sett")
   expect shelves(tab) == before and score(tab) == "94.1%"
 }

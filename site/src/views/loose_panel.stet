@@ -13,7 +13,7 @@ pub view LoosePanel() {
     if not sorting.is_settled {
       <p>"Once the shelves settle, any pit that still fits badly will shake loose."</p>
     } else if inspection.loose.is_empty() {
-      <p>"Every pit on the shelves sits snugly."</p>
+      <p>"No single pit, or pair of neighbors, fits badly enough to shake loose."</p>
     }
     for misfit in inspection.loose { <LoosePit misfit={misfit}/> }
     for pit in bench.dig.pits {
