@@ -341,14 +341,9 @@ fn Dig.move_shelf(edit self, from: Int, to: Int) {
   claim other_shelves(@pits, was[from].id) == other_shelves(old @pits, was[from].id)
 
   // Arranging would also move the rows of the pits that are off the shelves.
-  if from == to {
-    prove exact_move(was, from, to) == was
-    return
-  }
+  if from == to { return }
 
   order = ids_of(moved(@shelved(), from, to))
-  prove identical(order[..], exact_move(was, from, to).map(pit => pit.id))
-  prove is_permutation(order, shelf_order(@pits))
   @pits = @arranged(order).pits
   proof moves_one_shelf(@pits, old @pits, from, to)
 }

@@ -77,13 +77,9 @@ proof fn best_move_places_best(after: Dig, before: Dig, from: Int, to: Int) {
 
   claim is_best_placed(after, was[from].id)
 
-  prove was.all_distinct(pit => pit.id)
   only_one_goes(was, from)
   (now, others) =
     (after.pits.filter(pit => pit.is_shelved()), other_shelves(after.pits, was[from].id))
-  prove identical(others, was.without(from))
-  prove identical(now, exact_move(was, from, to))
-  prove is_permutation(now, was)
   prove every pit in now { pit.id != was[from].id or identical(pit, was[from]) }
   prove every at in 0..=others.size {
     identical(others[..at] + [was[from]] + others[at..], exact_move(was, from, at))
@@ -111,19 +107,7 @@ proof fn moves_one_shelf(after: [Pit], before: [Pit], from: Int, to: Int) {
   (now, wanted) = (after.filter(pit => pit.is_shelved()), exact_move(was, from, to))
   prove was.all_distinct(pit => pit.id)
   prove is_permutation(now, was) and is_permutation(wanted, was)
-  same_ids_same_pits(now, wanted)
-  only_one_goes(was, from)
-  permutation_distinct(wanted, was, pit => pit.id)
   only_one_goes(wanted, to)
-  prove wanted.without(to) == was.without(from)
-}
-
-proof fn same_ids_same_pits(a: [Pit], b: [Pit]) {
-  require is_permutation(a, b) and a.all_distinct(pit => pit.id)
-  require a.map(pit => pit.id) == b.map(pit => pit.id)
-  claim a == b
-
-  prove every at in 0..a.size { a[at] == b[at] } by { prove a.has(b[at]) and a[at].id == b[at].id }
 }
 
 proof fn only_one_goes(pits: [Pit], at: Int) {
