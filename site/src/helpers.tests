@@ -46,6 +46,18 @@ pub fn set_aside(tab: BrowserTab, name: Str) {
   tab.click("Set it aside")
 }
 
+// Reads one part of a pit's closer look, and closes it again.
+pub fn look_up(tab: BrowserTab, name: Str, part: Str) -> Text {
+  tab.click("Look at {name}")
+  found = tab.texts(css("dialog {part}")).join("")
+  tab.press("escape")
+  found
+}
+
+pub fn expect_margin(tab: BrowserTab, name: Str, points: Str) {
+  expect look_up(tab, name, ".margin") == "Its margin for chance is {points} percentage points."
+}
+
 pub fn latest_download(tab: BrowserTab) -> Text {
   file = tab.downloads().last() else panic("nothing was downloaded")
   file.body.utf8() else panic("a download is text")

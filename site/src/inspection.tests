@@ -1,5 +1,5 @@
 import test_tabs { css, open_tab, wait }
-import ./helpers { five_pits, import_table, pin_pair, score, shelves, sort_fully }
+import ./helpers { expect_margin, five_pits, import_table, pin_pair, score, shelves, sort_fully }
 
 with test_tabs
 
@@ -114,4 +114,15 @@ test "a closer look draws each style to scale, and warns of a small sample" {
   tab.press("escape")
   tab.click("Look at Midden")
   expect tab.texts(css(".finding")) == ["This pit hasn't shaken loose."]
+}
+
+test "a closer look gives the margin, from one sherd up to the most that a pit can have" {
+  tab = open_tab("/")
+  expect_margin(tab, "Badger Sett", "11.30")
+  import_table(
+    tab,
+    "Pit,A,B,C,D,E,F,G,H,I,J,K,L\nLeast,1{",0".repeat(11)}\nMost{",999999".repeat(12)}",
+  )
+  expect_margin(tab, "Least", "150.00")
+  expect_margin(tab, "Most", "0.04")
 }

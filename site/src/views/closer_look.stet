@@ -5,6 +5,7 @@ import widgets/dialog
 import ../bench
 import ../inspection
 import ../rules/finds { Pit, Ware, whole }
+import ../rules/margins
 import ./pottery { Sherds }
 
 // With fewer sherds than this, chance alone can move a share by a lot.
@@ -27,6 +28,8 @@ fn percent(pit: Pit, style: Int) -> Text {
   if rounded == 0 and pit.counts[style] > 0 { "<1%" } else { "{rounded}%" }
 }
 
+fn points(hundredths: Int) -> Text { "{hundredths / 100}.{(hundredths % 100).zero_pad(2)}" }
+
 pub view CloserLook(pit: Pit) {
   live neighbors = neighbors_of(pit)
 
@@ -37,6 +40,9 @@ pub view CloserLook(pit: Pit) {
   >
     <h2>"{pit.name} "<small class="muted">{pit.total().with_noun("sherd", "sherds")}</small></h2>
     <p class="finding">{finding(pit, @neighbors)}</p>
+    if pit.is_shelved() {
+      <p class="margin">"Its margin for chance is {points(margins.margin(pit))} percentage points."</p>
+    }
     <Comparison pit={pit} neighbors={@neighbors}/>
     <footer>
       <button on.click={inspection.set_aside(pit.id)}>"Set it aside"</button>
