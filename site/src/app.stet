@@ -12,7 +12,7 @@ import ./views/counts
 import ./views/dig_menu { DigMenu }
 import ./views/fit_panel { FitPanel }
 import ./views/help { Help }
-import ./views/loose_panel { LoosePanel }
+import ./views/loose_panel { ChancePanel, LoosePanel }
 import ./views/pin_panel { PinPanel }
 import ./views/pottery { Patterns }
 import ./views/rescue_notice { RescueNotice }
@@ -89,7 +89,7 @@ view Page() {
     if bench.unread_text is some(text) { <RescueNotice text={text}/> }
     <main>
       <Workspace/>
-      <aside><FitPanel/><LoosePanel/><PinPanel/></aside>
+      <aside tabindex="-1"><FitPanel/><LoosePanel/><ChancePanel/><PinPanel/></aside>
     </main>
     if inspection.inspected is some(id) and bench.dig.pit(id) is some(pit) {
       <CloserLook pit={pit}/>

@@ -41,6 +41,11 @@ pub fn import_table(tab: BrowserTab, text: Str) {
 // These fit at 100%, as they are or upside down.
 pub const five_pits = "Pit,A,B,C\nN,90,10,0\nO,60,35,5\nM,30,50,20\nQ,5,45,50\nS,0,10,90"
 
+// These rows lie between S and T, in a table that's otherwise a perfect fit.
+pub fn the_eight(rows: Str) -> Text {
+  "Pit,A,B,C,D\nN,300,0,0,0\nO,200,100,0,0\nP,100,200,0,0\nQ,0,300,0,0\nR,0,150,150,0\nS,0,0,300,0\n{rows}\nT,0,0,0,300"
+}
+
 pub fn set_aside(tab: BrowserTab, name: Str) {
   tab.click("Look at {name}")
   tab.click("Set it aside")

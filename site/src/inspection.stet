@@ -1,17 +1,20 @@
-// Which pits have shaken loose, and which one is being looked at.
+// Which pits fit badly, and which one is being looked at.
 import ./bench
 import ./rules/finds { PitId }
-import ./rules/misfits { Misfit }
+import ./rules/misfits { Verdict }
 import ./sorting
 
 pub var inspected: PitId? = none
 
-// In a jumble every pit fits badly, so none comes loose until the sorting has done what it can.
-pub live loose: List<Misfit> = if sorting.is_settled {
-  misfits.find(bench.shelved, bench.dig.styles.size)
+// In a jumble every pit fits badly, so none is judged until the sorting has done what it can.
+live verdict = if sorting.is_settled {
+  misfits.judge(misfits.find(bench.shelved, bench.dig.styles.size))
 } else {
-  []
+  Verdict {}
 }
+
+pub live loose = @verdict.loose
+pub live may_be_chance = @verdict.may_be_chance
 
 // Another tab may take the pit away while it's being looked at.
 task lose_sight {

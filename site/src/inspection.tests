@@ -1,5 +1,7 @@
-import test_tabs { css, open_tab, wait }
-import ./helpers { expect_margin, five_pits, import_table, pin_pair, score, shelves, sort_fully }
+import test_tabs { BrowserTab, css, open_tab, wait }
+import ./helpers {
+  expect_margin, five_pits, import_table, look_up, pin_pair, score, shelves, sort_fully, the_eight,
+}
 
 with test_tabs
 
@@ -125,4 +127,53 @@ test "a closer look gives the margin, from one sherd up to the most that a pit c
   )
   expect_margin(tab, "Least", "150.00")
   expect_margin(tab, "Most", "0.04")
+}
+
+fn expect_judged(tab: BrowserTab, loose: [Text], may_be_chance: [Text]) {
+  expect tab.texts(css("[aria-label='Shaken loose'] .misfit strong")) == loose
+  expect tab.texts(css(".loose .name")).sorted() == loose.sorted()
+  expect tab.texts(css("[aria-label='May be chance'] .misfit strong")) == may_be_chance
+  expect tab.is_visible(css("h2", text: "May be chance")) == not may_be_chance.is_empty()
+}
+
+test "a misfit shakes loose only if it saves more than its margin" {
+  (row, fit, margin, is_loose) = each(
+    ("X,5,0,15,5", "95.2%", "30.00", false),
+    ("X,20,0,60,20", "95.2%", "15.00", true),
+    ("X,15,0,60,25", "96.3%", "15.00", false),
+    ("X,16,0,60,24", "96.1%", "15.00", true),
+  )
+  tab = open_tab("/")
+  import_table(tab, the_eight(row))
+  expect score(tab) == fit and tab.is_disabled("Sort the shelves")
+  if is_loose { expect_judged(tab, ["X"], []) } else { expect_judged(tab, [], ["X"]) }
+  expect_margin(tab, "X", margin)
+  finding = look_up(tab, "X", ".finding")
+  expect finding.contains("mixed") == is_loose
+  expect finding.contains("too few sherds to judge") == not is_loose
+}
+
+test "two neighbors are each judged on half of what they save, against their own margins" {
+  tab = open_tab("/")
+  import_table(tab, the_eight("X,32,0,48,20\nY,8,0,8,9"))
+  expect score(tab) == "92.5%"
+  expect_judged(tab, ["X"], ["Y"])
+  expect_margin(tab, "Y", "30.00")
+}
+
+test "a pit that may be chance is listed only while the shelves are settled, and can be set aside" {
+  tab = open_tab("/")
+  import_table(tab, the_eight("X,5,0,15,5"))
+  tab.drag("Move N", "Move Q")
+  expect tab.is_enabled("Sort the shelves")
+  expect_judged(tab, [], [])
+  tab.click("Undo")
+  expect tab.texts(css(".misfit p")) == ["X has too few sherds to judge"]
+  tab.click("Look at why X may be chance")
+  tab.click("Set it aside")
+  expect_judged(tab, [], [])
+  expect score(tab) == "100.0%" and tab.is_visible("Put back X")
+
+  // The list has gone, and the focus stays near where it was.
+  expect tab.is_focused(css("aside"))
 }

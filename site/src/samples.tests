@@ -3,7 +3,9 @@ import ./rules/helpers { shelf_ids, sorted }
 import ./rules/misfits
 
 fn loose_names(dig: Dig) -> List<Text> {
-  misfits.find(dig.shelved(), dig.styles.size).map(misfit => dig.name_of(misfit.id)).sorted()
+  verdict = misfits.judge(misfits.find(dig.shelved(), dig.styles.size))
+  expect verdict.may_be_chance.is_empty()
+  verdict.loose.map(misfit => dig.name_of(misfit.id)).sorted()
 }
 
 test "just the pits that were invented as mixtures shake loose" {

@@ -20,3 +20,14 @@ pub fn sorted(take dig: Dig) -> Dig {
 
   dig
 }
+
+// The most hundredths of a point that aren't over 150 divided by the root of the total.
+pub fn slow_margin(pit: Pit) -> Int {
+  total = pit.counts.sum(count => Int(count))
+  var hundredths = 0
+  for step in [10_000, 1000, 100, 10, 1] {
+    while (hundredths + step).pow(2) * total <= 15_000 * 15_000 { hundredths += step }
+  }
+
+  hundredths
+}

@@ -1,14 +1,24 @@
-// Finds the pits that spoil the spindles.
+// Finds the pits that spoil the spindles, and judges whether chance could be to blame.
 import ./finds { Pit, PitId, Share, column, exact_column, whole }
 import ./fit
+import ./margins { margin }
 
 part proofs/misfits
 
 // Chance alone seldom makes a fair-sized pit add more wobble than this.
 pub const tolerance = whole / 10
 
-// `style` is the one that the pit spoils most.
-pub data Misfit { key id: PitId, strain: Int, style: Int }
+pub data Misfit {
+  key id: PitId,
+  // Two neighbors each have all that they saved together, since half of it may not be whole.
+  saved: Int,
+  shared_by: Int,
+  margin: Int,
+  // This is the one that the pit spoils most.
+  style: Int,
+}
+
+pub data Verdict { loose: List<Misfit> = [], may_be_chance: List<Misfit> = [] }
 
 // The needless climbing that's saved by leaving out the pits from `start` up to `end`.
 spec fn saving(pits: [Pit], style_count: Size, start: Int, end: Int) -> Int {
@@ -41,11 +51,31 @@ spec fn others(pits: [Pit], loose: [Misfit]) -> [Pit] {
   pits.filter(pit => not loose.any(misfit => misfit.id == pit.id))
 }
 
+// It's one of a run of these pits that fits badly, and has that run's saving and its own margin.
+spec fn is_found_among(misfit: Misfit, pits: [Pit], style_count: Size) -> Bool {
+  any start in 0..pits.size {
+    fits_badly(pits, style_count, start, misfit.shared_by)
+      and misfit.saved == saving(pits, style_count, start, start + misfit.shared_by)
+      and any at in start..start + misfit.shared_by {
+        misfit.id == pits[at].id and pits[at].is_shelved() and misfit.margin == margin(pits[at])
+      }
+  }
+}
+
 // Lists the worst first. Each is left out before the next is looked for, so that a pit isn't blamed
 // for lying beside a bad one.
 pub fn find(shelved: [Pit], style_count: Size) -> List<Misfit> {
+  require shelved.all(pit => pit.is_shelved())
   claim result.is_empty() == is_snug(shelved, style_count)
   claim is_snug(others(shelved, result), style_count)
+
+  // What it saved is what it saved then, with the worse ones already left out.
+  claim every at, misfit in result {
+    any worse in 0..=at {
+      at < worse + misfit.shared_by
+        and is_found_among(misfit, others(shelved, result[..worse]), style_count)
+    }
+  }
 
   var found = List<Misfit>(), remaining: List<Pit> = shelved
   while worst_of(remaining, style_count) is some(worst) {
@@ -60,6 +90,28 @@ pub fn find(shelved: [Pit], style_count: Size) -> List<Misfit> {
   found
 }
 
+spec fn is_over_margin(misfit: Misfit) -> Bool { misfit.saved > misfit.margin * misfit.shared_by }
+
+pub fn judge(found: [Misfit]) -> Verdict {
+  claim result.loose == found.filter(misfit => is_over_margin(misfit))
+  claim result.may_be_chance == found.filter(misfit => not is_over_margin(misfit))
+
+  // No misfit is lost, or is both blamed and let off.
+  claim is_permutation(result.loose + result.may_be_chance, found)
+  claim every misfit in found { result.loose.has(misfit) != result.may_be_chance.has(misfit) }
+
+  var verdict = Verdict {}
+  for misfit in found {
+    if misfit.saved > misfit.margin * misfit.shared_by {
+      verdict.loose.push(misfit)
+    } else {
+      verdict.may_be_chance.push(misfit)
+    }
+  }
+
+  verdict
+}
+
 spec fn are_to_blame(loose: [Misfit], pits: [Pit], style_count: Size) -> Bool {
   any start in 0..pits.size {
     fits_badly(pits, style_count, start, loose.size)
@@ -70,6 +122,7 @@ spec fn are_to_blame(loose: [Misfit], pits: [Pit], style_count: Size) -> Bool {
 // The pit whose removal would take away the most wobble, if that's over the tolerance. Two bad pits
 // can hide each other, so neighbors are tried in pairs too, and share the blame.
 fn worst_of(pits: [Pit], style_count: Size) -> List<Misfit>? {
+  require pits.all(pit => pit.is_shelved())
   claim (result is none) == is_snug(pits, style_count)
   claim if result is some(loose) { are_to_blame(loose, pits, style_count) }
 
@@ -89,9 +142,15 @@ fn worst_of(pits: [Pit], style_count: Size) -> List<Misfit>? {
       // Halving what a pair saves would round it down, so a single pit's is doubled instead.
       weight = if length == 1 { 2 * saved } else { saved }
       if weight <= most { continue }
-      strain = saved / length
       style = try strains.find(try strains.max())
-      worst = pits[start..start + length].map(pit => Misfit { id: pit.id, strain, style })
+      worst = pits[start..start + length].map(pit => Misfit {
+        id: pit.id,
+        saved,
+        shared_by: length,
+        margin: margin(pit),
+        style,
+      })
+
       most = weight
     }
   }

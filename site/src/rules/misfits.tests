@@ -1,6 +1,6 @@
 import random
 import ./finds { Count }
-import ./helpers { dig_of }
+import ./helpers { dig_of, slow_margin }
 
 fn misfits_of(rows: [List<Count>]) -> List<Misfit> {
   dig = dig_of(rows)
@@ -10,17 +10,17 @@ fn misfits_of(rows: [List<Count>]) -> List<Misfit> {
 expect misfits_of([]).is_empty()
 expect misfits_of([[9, 1], [5, 5], [1, 9]]).is_empty()
 
-test "a pit with a style out of its time comes loose, and its neighbors don't" {
+test "a pit with a style out of its time is a misfit, and its neighbors aren't" {
   // The last style runs 0, 30, 0, 10, 50, 90, and the middle one 10, 15, 60, 70, 50, 10.
   found =
     misfits_of([[90, 10, 0], [55, 15, 30], [40, 60, 0], [20, 70, 10], [0, 50, 50], [0, 10, 90]])
-  expect found == [Misfit { id: 1, strain: 3000, style: 2 }]
+  expect found == [Misfit { id: 1, saved: 3000, shared_by: 1, margin: 1500, style: 2 }]
 }
 
 test "ten points of wobble are tolerated, and twelve aren't" {
   expect misfits_of([[80, 20], [50, 50], [50, 50], [55, 45], [10, 90]]).is_empty()
   found = misfits_of([[80, 20], [50, 50], [50, 50], [56, 44], [10, 90]])
-  expect found == [Misfit { id: 3, strain: 1200, style: 0 }]
+  expect found == [Misfit { id: 3, saved: 1200, shared_by: 1, margin: 1500, style: 0 }]
 }
 
 test "twin misfits don't hide each other" {
@@ -28,7 +28,7 @@ test "twin misfits don't hide each other" {
   expect found.map(misfit => misfit.id) == [4, 5]
 }
 
-fn misfits_among_twins(twin: List<Count>) -> List<PitId> {
+fn misfits_among_twins(twin: List<Count>) -> List<Misfit> {
   rows: List<List<Count>> = [
     [8, 2, 0],
     [7, 3, 0],
@@ -40,12 +40,22 @@ fn misfits_among_twins(twin: List<Count>) -> List<PitId> {
     [4, 6, 0],
     [1, 9, 0],
   ]
-  misfits_of(rows).map(misfit => misfit.id)
+  misfits_of(rows)
 }
 
 test "two neighbors are tolerated at twenty points, and not at a hundredth more" {
   expect misfits_among_twins([6000, 4000, 0]).is_empty()
-  expect misfits_among_twins([6000, 3999, 1]) == [5, 6]
+  expect misfits_among_twins([6000, 3999, 1]).map(misfit => misfit.id) == [5, 6]
+}
+
+test "half of what two neighbors save isn't rounded before it's judged" {
+  // These each save just their margin of 15.00.
+  even = judge(misfits_among_twins([65, 35, 0]))
+  expect even.loose.is_empty() and even.may_be_chance.map(misfit => misfit.id) == [5, 6]
+
+  // These each save 16.665, and their margin is 16.66.
+  odd = judge(misfits_among_twins([54, 27, 0]))
+  expect odd.loose.map(misfit => (misfit.saved, misfit.margin)) == [(3333, 1666), (3333, 1666)]
 }
 
 // What follows is README.md's rule, worked out the slow way. It shares no code with the page.
@@ -78,14 +88,18 @@ fn slow_misfits(pits: [Pit], style_count: Size) -> List<Misfit> {
   // In a tie a pair goes before a single pit, and a higher one before a lower.
   worst =
     trials.min_by(it => (-2 * it.saved.sum() / it.left_out.size, -it.left_out.size)) else return []
-  strain = worst.saved.sum() / worst.left_out.size
   style =
     worst.saved.find_where(saved => saved == worst.saved.max()) else panic("it saved something")
-  worst.left_out.map(pit => Misfit { id: pit.id, strain, style })
-    + slow_misfits(pits.filter(pit => not worst.left_out.has(pit)), style_count)
+  worst.left_out.map(pit => Misfit {
+    id: pit.id,
+    saved: worst.saved.sum(),
+    shared_by: worst.left_out.size,
+    margin: slow_margin(pit),
+    style,
+  }) + slow_misfits(pits.filter(pit => not worst.left_out.has(pit)), style_count)
 }
 
-test "on random tables, the same pits come loose as by the slow way, in the same order" (
+test "on random tables, the same misfits are found as by the slow way, in order, and judged the same" (
   seed: u32,
 ) {
   var rng = random.new(seed)
@@ -97,6 +111,10 @@ test "on random tables, the same pits come loose as by the slow way, in the same
       pit_count,
       _ => List.filled_by(style_count, _ => Count(least + rng.below(spread))),
     )
-    expect misfits_of(rows) == slow_misfits(dig_of(rows).shelved(), style_count)
+    expected = slow_misfits(dig_of(rows).shelved(), style_count)
+    expect misfits_of(rows) == expected
+    loose = expected.filter(it => F64(it.saved) / F64(it.shared_by) > F64(it.margin))
+    expect judge(misfits_of(rows))
+      == Verdict { loose, may_be_chance: expected.filter(it => not loose.has(it)) }
   }
 }

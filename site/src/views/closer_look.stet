@@ -55,7 +55,8 @@ pub view CloserLook(pit: Pit) {
 
 fn finding(pit: Pit, neighbors: Neighbors) -> Text {
   var sentences = List<Text>()
-  if inspection.loose.first_where(misfit => misfit.id == pit.id) is some(misfit) {
+  misfits = inspection.loose + inspection.may_be_chance
+  if misfits.first_where(misfit => misfit.id == pit.id) is some(misfit) {
     style = misfit.style
     beside = [neighbors.above, neighbors.below].filter_map(
       it => it.map(other => "{percent(other, style)} in {other.name}")
@@ -63,7 +64,12 @@ fn finding(pit: Pit, neighbors: Neighbors) -> Text {
     sentences.push(
       "{bench.dig.styles[style].name} makes up {percent(pit, style)} of this pit, against {beside.join(" and ")}."
     )
-    sentences.push("Its fill may be mixed, or the pit may have had a special use.")
+    if inspection.loose.has(misfit) {
+      sentences.push("Its fill may be mixed, or the pit may have had a special use.")
+    } else {
+      sentences.push("That may be chance, since it has too few sherds to judge.")
+    }
+
     if bench.dig.pins.any(pin => pin.touches(pit.id)) {
       sentences.push("A pin may also be holding it out of place.")
     }
