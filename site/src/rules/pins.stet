@@ -29,6 +29,24 @@ pub spec fn precedes(pins: [Pin], earlier: PitId, later: PitId) -> Bool {
   any chain: Chain { is_chain(chain.links, pins, earlier, later) }
 }
 
+pub fn has_chain(pins: [Pin], earlier: PitId, later: PitId) -> Bool {
+  claim result == precedes(pins, earlier, later)
+
+  var reached: List<PitId> = [earlier], done = 0
+  while done < reached.size {
+    from = reached[done]
+    for pin in pins {
+      if pin.earlier != from { continue }
+      if pin.later == later { return true }
+      if not reached.has(pin.later) { reached.push(pin.later) }
+    }
+
+    done += 1
+  }
+
+  false
+}
+
 // A pit that isn't named counts as above all those that are.
 pub spec fn place(asked: [PitId], id: PitId) -> Int { asked.find(id) else -1 }
 

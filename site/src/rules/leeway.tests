@@ -1,0 +1,64 @@
+import random
+import ./dig { Dig }
+import ./finds { Count, PitId }
+import ./helpers { dig_of, shelf_ids, slow_margin }
+
+fn marks_of(dig: Dig) -> List<Bool> { marks(dig.shelved(), dig.styles.size, dig.pins) }
+
+expect marks_of(dig_of([])).is_empty() and marks_of(dig_of([[1]])).is_empty()
+
+test "a chain of pins parts two alike pits, but a pin that they merely share doesn't" {
+  var dig = dig_of([[5, 5], [5, 5], [0, 0], [0, 0]])
+  expect dig.pin(Pin { earlier: 1, later: 2 }) and dig.pin(Pin { earlier: 0, later: 2 })
+  expect dig.pin(Pin { earlier: 3, later: 0 }) and marks_of(dig) == [true]
+  expect dig.pin(Pin { earlier: 1, later: 3 }) and marks_of(dig) == [false]
+
+  // A drag may show them in an order that the pins don't allow.
+  expect marks(dig.shelved().reversed(), 2, dig.pins) == [false]
+}
+
+// What follows is README.md's rule, worked out the slow way. It shares no code with the page.
+
+fn slow_precedes(pins: [Pin], a: PitId, b: PitId) -> Bool {
+  pins.any(pin => pin.earlier == a and (pin.later == b or slow_precedes(pins, pin.later, b)))
+}
+
+fn slow_shares(pit: Pit) -> List<Int> {
+  pit.counts.map(count => Int(count) * 10_000 / pit.counts.sum(it => Int(it)))
+}
+
+fn slow_may_pass(a: Pit, b: Pit, pins: [Pin]) -> Bool {
+  var apart = 0
+  for style, share in slow_shares(a) { apart += (share - slow_shares(b)[style]).abs() }
+  apart <= slow_margin(a) + slow_margin(b)
+    and not slow_precedes(pins, a.id, b.id)
+    and not slow_precedes(pins, b.id, a.id)
+}
+
+// About half of its pairs are alike. Some pits are pinned, and some are empty or set aside.
+fn random_dig(seed: u32) -> Dig {
+  var rng = random.new(seed)
+  (pit_count, style_count) = (Size(1 + rng.below(12)), Size(1 + rng.below(4)))
+  var dig = dig_of(List.filled_by(pit_count, _ => {
+    most = [1, 4, 12, 12, 40, 40][rng.below(6)]
+    List.filled_by(style_count, _ => Count(rng.below(most)))
+  }))
+
+  for _ in 0..rng.below(12) {
+    _ = dig.pin(Pin { earlier: rng.below(pit_count), later: rng.below(pit_count) })
+  }
+
+  for _ in 0..rng.below(3) { dig.set_aside(rng.below(pit_count)) }
+  dig
+}
+
+test "on random digs, the same pairs are marked as by the slow way" (seed: u32) {
+  dig = random_dig(seed)
+  shelves = dig.shelved()
+  var expected = List<Bool>()
+  for at in 1..shelves.size {
+    expected.push(slow_may_pass(shelves[at - 1], shelves[at], dig.pins))
+  }
+
+  expect marks_of(dig) == expected
+}
