@@ -13,6 +13,9 @@
 .styles { display: flex; flex: 1; min-width: 0 }
 .key { flex: 1; align-self: center; margin: 0; color: #a9b0a6; font-size: 0.78rem; text-align: right }
 
+.corner { flex: none; width: var(--names) }
+.mark-key { display: flex; align-items: center; gap: 6px; margin: 0 0 12px 6px; color: #d5cebc; font-size: 0.78rem; line-height: 1.15 }
+
 .style {
   display: flex;
   flex-basis: 0;
@@ -56,5 +59,6 @@
 
 @media (max-width: 720px) {
   .cabinet { --names: 104px; --margin: 20px; border-width: 4px }
+  .mark-key { margin-left: 2px }
   .style span { max-height: 7em; font-size: 0.75rem; white-space: nowrap; writing-mode: vertical-rl }
 }

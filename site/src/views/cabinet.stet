@@ -4,10 +4,12 @@ import extra/sortable
 import ../bench
 import ../drawing/chart { Chart, shelf_height }
 import ../rules/finds { Pit, PitId, column }
+import ../rules/leeway
 import ../sorting
 import ./dating { EndLabel, Threads }
 import ./pottery { Pot, clay }
 import ./shelf { Shelf }
+import ./swap_mark { SwapMark }
 
 pub view Cabinet() {
   var width = 700.0
@@ -19,8 +21,9 @@ pub view Cabinet() {
     on.move: sorting.move_by_hand(value),
   )
 
-  // These follow a drag, so the spindles show what a drop would do.
+  // These follow a drag, so the spindles and marks show what a drop would do.
   live shown = after_move(bench.shelved, @board.planned)
+  live marks = leeway.marks(@shown, bench.dig.styles.size, bench.dig.pins)
   live is_dragging = @board.holding is not none
 
   task pause_for_drag {
@@ -35,7 +38,10 @@ pub view Cabinet() {
 
   <div class="cabinet dark" style.--shelf-height="{shelf_height}px">
     <div class="rail">
-      <EndLabel is_bottom={false}/>
+      <div class="corner">
+        <p class="mark-key"><SwapMark/>"marks neighbors that could swap"</p>
+        <EndLabel is_bottom={false}/>
+      </div>
       <div class="styles" on.mount={measure(element)}><Headings layout={@layout}/></div>
     </div>
     <div class="shelves">
@@ -43,7 +49,14 @@ pub view Cabinet() {
       <sortable.Column board={@board} index={0} label="Pits, from the top shelf down">
         view row(pit) {
           place = @shown.find_where(other => other.id == pit.id) else return
-          <Shelf pit={pit} place={place} layout={@layout} is_dragging={@is_dragging}/>
+          swaps_with = if @marks.get(place) == true { @shown.get(place + 1) } else { none }
+          <Shelf
+            pit={pit}
+            place={place}
+            swaps_with={swaps_with}
+            layout={@layout}
+            is_dragging={@is_dragging}
+          />
         }
       </sortable.Column>
       <Threads order={@shown.map(pit => pit.id)}/>

@@ -2,6 +2,7 @@
 import ../bench { Entry }
 import ../drawing/chart { point }
 import ../rules/fit
+import ../rules/leeway
 import ../sorting
 
 const entries_shown = 3
@@ -34,6 +35,7 @@ pub view FitPanel() {
       <Trend entries={bench.day_book}/>
     </div>
     <p class="verdict" role="status">{verdict()}</p>
+    if sorting.is_settled and bench.shelved.size >= 3 { <Swaps/> }
     <ol class="day-book" aria-label="Latest changes">
       for at, entry in bench.day_book.reversed() key at {
         if at >= entries_shown { continue }
@@ -44,6 +46,14 @@ pub view FitPanel() {
       }
     </ol>
   </section>
+}
+
+view Swaps() {
+  live marks = leeway.marks(bench.shelved, bench.dig.styles.size, bench.dig.pins)
+
+  <p class="swaps">
+    "{@marks.count(is_marked => is_marked)} of {@marks.size} pairs of neighbors could swap."
+  </p>
 }
 
 // The fit after each change, with nothing at the bottom and a perfect fit at the top.

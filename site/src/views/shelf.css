@@ -1,4 +1,4 @@
-.shelf { flex: 1 }
+.shelf { position: relative; flex: 1 }
 
 .plank {
   position: relative;
@@ -46,6 +46,9 @@
 
 .tag:hover { background: #fff6df }
 
+/* It lies across the plank, between the two shelves' handles. */
+.between { position: absolute; bottom: -8px; left: 6px; z-index: 2; pointer-events: none }
+
 .name {
   display: -webkit-box;
   overflow: hidden;
@@ -68,5 +71,6 @@
 @media (max-width: 720px) {
   .tag { left: 24px; max-width: calc(var(--names) - 25px); padding: 0 4px; font-size: 0.78rem }
   .loose { translate: 5px 1px; rotate: 1.2deg }
+  .between { left: 2px }
   .count { display: none }
 }

@@ -5,11 +5,13 @@ import ../inspection
 import ../rules/finds { Pit, Style }
 import ./pottery { Sherds }
 import ./sliding { Sliding }
+import ./swap_mark { SwapMark }
 
 // This is the height of the plank in shelf.css.
 const plank = 5
 
-pub view Shelf(pit: Pit, place: Int, layout: Chart, is_dragging: Bool) {
+// `swaps_with` is the pit below, if the two could swap.
+pub view Shelf(pit: Pit, place: Int, swaps_with: Pit?, layout: Chart, is_dragging: Bool) {
   live is_loose = inspection.loose.any(misfit => misfit.id == pit.id)
 
   // During a drag, the sortable list slides the shelves itself.
@@ -25,6 +27,9 @@ pub view Shelf(pit: Pit, place: Int, layout: Chart, is_dragging: Bool) {
       </button>
       <Finds pit={pit} layout={layout}/>
     </div>
+    if swaps_with is some(below) {
+      <SwapMark class="between" role="img" aria-label="{pit.name} and {below.name} could swap"/>
+    }
   </Sliding>
 }
 

@@ -1,0 +1,117 @@
+import test_tabs { BrowserTab, css, open_tab, wait }
+import ../helpers {
+  choose_from_digs, expect_margin, import_table, pin_pair, score, set_aside, shelves, sort_fully,
+  the_eight, type_in_cell,
+}
+
+with test_tabs
+
+// Each pair is named as a screen reader hears it, and its mark has to be on the upper one's shelf.
+fn marked_pairs(tab: BrowserTab) -> List<Text> {
+  var pairs = List<Text>()
+  for at, upper in shelves(tab) {
+    mark = css(".shelves li:nth-child({at + 1}) .swap-mark[role=img]")
+    if tab.count(mark) == 0 { continue }
+    pair = "{upper} and {shelves(tab)[at + 1]}"
+    expect tab.name_of(mark) == "{pair} could swap"
+    pairs.push(pair)
+  }
+
+  pairs
+}
+
+fn expect_marks(tab: BrowserTab, pairs: [Text], out_of: Int) {
+  expect marked_pairs(tab) == pairs
+  expect tab.texts(css("[aria-label='Fit'] .swaps"))
+    == ["{pairs.size} of {out_of} pairs of neighbors could swap."]
+}
+
+const three_alike = "Pit,A,B\nN,95,5\nP,60,40\nQ,50,50\nR,40,60\nS,5,95\nE,0,0"
+const one_tiny = "Pit,A,B\nN,100,0\nO,90,10\nP,70,30\nT,2,2\nR,30,70\nS,0,100"
+
+test "neighbors are marked up to their two margins together, and the marks follow an edit" {
+  tab = open_tab("/")
+  import_table(tab, "Pit,A,B\nN,90,10\nO,75,25\nS,59,41")
+  for name in shelves(tab) { expect_margin(tab, name, "15.00") }
+  expect_marks(tab, ["N and O"], out_of: 2)
+  expect tab.texts(css(".mark-key:has(.swap-mark)")) == ["marks neighbors that could swap"]
+  tab.click("Counts")
+  type_in_cell(tab, 3, 2, "60")
+  type_in_cell(tab, 3, 3, "40")
+  tab.click("Shelves")
+  expect_marks(tab, ["N and O", "O and S"], out_of: 2)
+}
+
+test "misfits are marked like any other pits, and a tiny pit is like many" {
+  tab = open_tab("/")
+  import_table(tab, the_eight("X,32,0,48,20\nY,8,0,8,9"))
+  expect_marks(tab, ["X and Y"], out_of: 8)
+  tiny = open_tab("/", browser: "other")
+  import_table(tiny, one_tiny)
+  expect_marks(tiny, ["N and O", "P and T", "T and R"], out_of: 5)
+}
+
+test "the marks turn over with the shelves, and a pit that's set aside has none" {
+  tab = open_tab("/")
+  import_table(tab, three_alike)
+  expect_marks(tab, ["P and Q", "Q and R"], out_of: 4)
+  tab.click("Turn over")
+  expect_marks(tab, ["R and Q", "Q and P"], out_of: 4)
+  set_aside(tab, "Q")
+  expect_marks(tab, [], out_of: 3)
+}
+
+test "a chain of pins through an empty pit takes a mark away, and Undo brings it back" {
+  tab = open_tab("/")
+  import_table(tab, three_alike)
+  pin_pair(tab, "R", "E")
+  pin_pair(tab, "E", "Q")
+  expect_marks(tab, ["P and Q"], out_of: 4)
+
+  // The first pin had turned the stack over.
+  tab.click("Undo")
+  expect_marks(tab, ["R and Q", "Q and P"], out_of: 4)
+}
+
+test "marks follow a drag and unsettled shelves, but are counted only on three settled ones" {
+  tab = open_tab("/")
+  import_table(tab, three_alike)
+  tab.press_in("Move P", "space")
+  tab.press("down")
+  expect tab.name_of(css(".between")) == "Q and P could swap"
+  tab.press("space")
+  expect marked_pairs(tab) == ["Q and P"] and tab.count(css(".swaps")) == 0
+  for name in ["N", "R", "S"] { set_aside(tab, name) }
+  expect marked_pairs(tab) == ["Q and P"] and tab.count(css(".swaps")) == 0
+}
+
+test "Heron Fen has no pair marked, and The Salt Road has one" {
+  tab = open_tab("/")
+  sort_fully(tab)
+  expect_marks(tab, [], out_of: 12)
+  choose_from_digs(tab, "The Salt Road 20 pits from a desert survey")
+  sort_fully(tab)
+  expect score(tab) == "84.6%"
+  expect tab.texts(css(".loose .name")).sorted() == ["Robber Trench", "Surface Scatter"]
+  pair = shelves(tab).filter(name => name is "Toll House" | "Wadi Bend").join(" and ")
+  expect_marks(tab, [pair], out_of: 19)
+}
+
+test "with 60 pits, each mark lies across its plank and covers no label, even on a phone" {
+  set_time_limit(120s)
+  tab = open_tab("/")
+  tab.set_reduced_motion(true)
+  tab.resize(each(360, 1280), 740)
+  import_table(
+    tab,
+    "Pit,A,B\n" + List.filled_by(60, at => "Test pit number {at},{60 - at},{at}").join("\n"),
+  )
+  wait(1s)
+  (marks, labels) = (tab.bounding_boxes(css(".between")), tab.bounding_boxes(css(".tag")))
+  planks = tab.bounding_boxes(css(".plank"))
+  expect marks.size == 59 and not tab.overflows_horizontally(css("html"))
+  for at, mark in marks {
+    expect mark.width >= 18.0 and mark.overlaps(planks[at]) and mark.overlaps(planks[at + 1])
+    expect not labels.any(label => label.overlaps(mark))
+  }
+}
