@@ -1,5 +1,6 @@
 // Which pits could change places, for all that their sherds and the pins can tell.
-import ./finds { Pit }
+import ./dig { Dig, may_move }
+import ./finds { Pit, PitId }
 import ./margins { are_alike }
 import ./pins { Pin, has_chain, precedes }
 
@@ -37,4 +38,75 @@ pub fn marks(shelves: [Pit], style_count: Size, pins: [Pin]) -> List<Bool> {
 pub proof fn marks_turn_over(shelves: [Pit], turned: [Pit], style_count: Size, pins: [Pin]) {
   require shelves.all(pit => pit.is_shelved()) and identical(turned, shelves.reversed()[..])
   claim marks(turned, style_count, pins) == marks(shelves, style_count, pins).reversed()
+}
+
+// The shelves from row `top` to row `bottom`, with both ends.
+pub data Run { top: Int, bottom: Int }
+
+// The pit may pass each other one in the run, and neither of those just beyond it.
+spec fn is_leeway(run: Run, shelves: [Pit], row: Int, style_count: Size, pins: [Pin]) -> Bool {
+  0 <= run.top <= row <= run.bottom < shelves.size
+    and (every at in run.top..=run.bottom {
+      at == row or could_swap(shelves[row], shelves[at], style_count, pins)
+    })
+    and (run.top == 0 or not could_swap(shelves[row], shelves[run.top - 1], style_count, pins))
+    and (run.bottom == shelves.size - 1
+      or not could_swap(shelves[row], shelves[run.bottom + 1], style_count, pins))
+}
+
+fn run_from(shelves: [Pit], row: Int, style_count: Size, pins: [Pin]) -> Run {
+  require 0 <= row < shelves.size and shelves.all(pit => pit.is_shelved())
+  claim is_leeway(result, shelves, row, style_count, pins)
+
+  pit = shelves[row]
+  var top = row, bottom = row
+  while top > 0 and may_pass(pit, shelves[top - 1], style_count, pins) { top -= 1 }
+  while bottom + 1 < shelves.size and may_pass(pit, shelves[bottom + 1], style_count, pins) {
+    bottom += 1
+  }
+
+  Run { top, bottom }
+}
+
+// A pit's leeway, as rows of the dig's shelves.
+pub fn of(dig: Dig, id: PitId) -> Run? {
+  spec shelves = dig.pits.filter(pit => pit.is_shelved())
+  claim (result is none) == shelves.all(pit => pit.id != id)
+  claim every row, pit in shelves {
+    if pit.id == id and result is some(run) {
+      is_leeway(run, shelves, row, dig.styles.size, dig.pins)
+    }
+  }
+
+  // She's never shown a place that would break a pin.
+  claim every row, pit in shelves {
+    if pit.id == id and result is some(run) {
+      every to in 0..shelves.size {
+        if run.top <= to <= run.bottom { may_move(shelves, row, to, dig.pins) }
+      }
+    }
+  }
+
+  shelved = dig.shelved()
+  row = try shelved.find_where(pit => pit.id == id)
+  run_from(shelved, row, dig.styles.size, dig.pins)
+}
+
+// So each leeway has the same pits either way up.
+pub proof fn leeway_turns_over(
+  shelves: [Pit],
+  turned: [Pit],
+  row: Size,
+  style_count: Size,
+  pins: [Pin],
+) {
+  spec last = shelves.size - 1
+
+  require shelves.all(pit => pit.is_shelved()) and identical(turned, shelves.reversed()[..])
+  require row <= last
+
+  claim run_from(turned, last - row, style_count, pins).top
+    == last - run_from(shelves, row, style_count, pins).bottom
+  claim run_from(turned, last - row, style_count, pins).bottom
+    == last - run_from(shelves, row, style_count, pins).top
 }

@@ -1,6 +1,5 @@
 import random
-import ./dig { Dig }
-import ./finds { Count, PitId }
+import ./finds { Count }
 import ./helpers { dig_of, shelf_ids, slow_margin }
 
 fn marks_of(dig: Dig) -> List<Bool> { marks(dig.shelved(), dig.styles.size, dig.pins) }
@@ -61,4 +60,47 @@ test "on random digs, the same pairs are marked as by the slow way" (seed: u32) 
   }
 
   expect marks_of(dig) == expected
+}
+
+fn pits_in_leeway(dig: Dig, id: PitId) -> List<PitId> {
+  run = of(dig, id) else return []
+  shelf_ids(dig)[run.top..=run.bottom]
+}
+
+// It takes in each shelf that the pit can get to.
+fn slow_leeway(shelves: [Pit], row: Int, pins: [Pin]) -> List<PitId> {
+  var reached = List<PitId>()
+  for to, pit in shelves {
+    on_the_way = if to < row { shelves[to..row] } else { shelves[row + 1..to + 1] }
+    if on_the_way.all(other => slow_may_pass(shelves[row], other, pins)) { reached.push(pit.id) }
+  }
+
+  reached
+}
+
+test "on random digs, each leeway is as by the slow way, and a drop anywhere in it is allowed" (
+  seed: u32,
+) {
+  dig = random_dig(seed)
+  for pit in dig.pits { expect (of(dig, pit.id) is none) == not pit.is_shelved() }
+  order = shelf_ids(dig)
+  for row, id in order {
+    expect pits_in_leeway(dig, id) == slow_leeway(dig.shelved(), row, dig.pins)
+    run = of(dig, id) else panic("it's on the shelves")
+    for to in run.top..=run.bottom {
+      var dropped = order.filter(other => other != id)
+      dropped.insert(to, id)
+      expect dig.pin_against(dropped) is none
+    }
+  }
+}
+
+test "turning random digs over keeps the marks and each leeway" (seed: u32) {
+  var dig = random_dig(seed)
+  while dig.is_dated() { dig.unpin(dig.pins[0]) }
+  turned = dig.arranged(shelf_ids(dig).reversed())
+  expect marks_of(turned) == marks_of(dig).reversed()
+  for pit in dig.pits {
+    expect pits_in_leeway(turned, pit.id) == pits_in_leeway(dig, pit.id).reversed()
+  }
 }

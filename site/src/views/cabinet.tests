@@ -1,7 +1,7 @@
 import test_tabs { BrowserTab, css, open_tab, wait }
 import ../helpers {
-  choose_from_digs, expect_margin, import_table, pin_pair, score, set_aside, shelves, sort_fully,
-  the_eight, type_in_cell,
+  choose_from_digs, expect_margin, import_table, look_up, pin_pair, score, set_aside, shelves,
+  sort_fully, the_eight, type_in_cell,
 }
 
 with test_tabs
@@ -26,6 +26,15 @@ fn expect_marks(tab: BrowserTab, pairs: [Text], out_of: Int) {
     == ["{pairs.size} of {out_of} pairs of neighbors could swap."]
 }
 
+fn expect_leeway(tab: BrowserTab, name: Str, run: [Text]) {
+  expect look_up(tab, name, ".leeway")
+    == if run.size == 1 {
+      "It has no leeway."
+    } else {
+      "Its leeway runs from {run[0]} to {run[run.size - 1]}."
+    }
+}
+
 const three_alike = "Pit,A,B\nN,95,5\nP,60,40\nQ,50,50\nR,40,60\nS,5,95\nE,0,0"
 const one_tiny = "Pit,A,B\nN,100,0\nO,90,10\nP,70,30\nT,2,2\nR,30,70\nS,0,100"
 
@@ -34,12 +43,14 @@ test "neighbors are marked up to their two margins together, and the marks follo
   import_table(tab, "Pit,A,B\nN,90,10\nO,75,25\nS,59,41")
   for name in shelves(tab) { expect_margin(tab, name, "15.00") }
   expect_marks(tab, ["N and O"], out_of: 2)
+  expect_leeway(tab, "S", ["S"])
   expect tab.texts(css(".mark-key:has(.swap-mark)")) == ["marks neighbors that could swap"]
   tab.click("Counts")
   type_in_cell(tab, 3, 2, "60")
   type_in_cell(tab, 3, 3, "40")
   tab.click("Shelves")
   expect_marks(tab, ["N and O", "O and S"], out_of: 2)
+  expect_leeway(tab, "S", ["O", "S"])
 }
 
 test "misfits are marked like any other pits, and a tiny pit is like many" {
@@ -49,14 +60,20 @@ test "misfits are marked like any other pits, and a tiny pit is like many" {
   tiny = open_tab("/", browser: "other")
   import_table(tiny, one_tiny)
   expect_marks(tiny, ["N and O", "P and T", "T and R"], out_of: 5)
+  expect_margin(tiny, "T", "75.00")
+  expect_leeway(tiny, "T", ["O", "P", "T", "R"])
+  expect_leeway(tiny, "O", ["N", "O"])
 }
 
-test "the marks turn over with the shelves, and a pit that's set aside has none" {
+test "marks and leeway turn over with the shelves, and a pit that's set aside has none" {
   tab = open_tab("/")
   import_table(tab, three_alike)
   expect_marks(tab, ["P and Q", "Q and R"], out_of: 4)
+  expect_leeway(tab, "Q", ["P", "Q", "R"])
+  expect_leeway(tab, "P", ["P", "Q"])
   tab.click("Turn over")
   expect_marks(tab, ["R and Q", "Q and P"], out_of: 4)
+  expect_leeway(tab, "Q", ["R", "Q", "P"])
   set_aside(tab, "Q")
   expect_marks(tab, [], out_of: 3)
 }
@@ -67,6 +84,8 @@ test "a chain of pins through an empty pit takes a mark away, and Undo brings it
   pin_pair(tab, "R", "E")
   pin_pair(tab, "E", "Q")
   expect_marks(tab, ["P and Q"], out_of: 4)
+  expect_leeway(tab, "Q", ["P", "Q"])
+  expect_leeway(tab, "R", ["R"])
 
   // The first pin had turned the stack over.
   tab.click("Undo")
@@ -114,4 +133,12 @@ test "with 60 pits, each mark lies across its plank and covers no label, even on
     expect mark.width >= 18.0 and mark.overlaps(planks[at]) and mark.overlaps(planks[at + 1])
     expect not labels.any(label => label.overlaps(mark))
   }
+}
+
+test "a pit can still be dragged beyond its leeway" {
+  tab = open_tab("/")
+  import_table(tab, three_alike)
+  tab.drag("Move P", "Move S")
+  expect shelves(tab) == ["N", "Q", "R", "S", "P"] and marked_pairs(tab) == ["Q and R"]
+  expect_leeway(tab, "P", ["P"])
 }

@@ -1,5 +1,6 @@
 .closer-look { width: 44rem; max-width: calc(100vw - 20px); background: var(--paper) }
 h2 { font-size: 1.5rem; overflow-wrap: anywhere }
+p { overflow-wrap: anywhere }
 h2 small { font: 0.9rem var(--font-sans) }
 .closer-look :global(td) { padding-block: 3px }
 .tray { display: flex; align-items: center; justify-content: space-between }

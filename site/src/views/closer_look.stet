@@ -5,6 +5,7 @@ import widgets/dialog
 import ../bench
 import ../inspection
 import ../rules/finds { Pit, Ware, whole }
+import ../rules/leeway { Run }
 import ../rules/margins
 import ./pottery { Sherds }
 
@@ -40,8 +41,13 @@ pub view CloserLook(pit: Pit) {
   >
     <h2>"{pit.name} "<small class="muted">{pit.total().with_noun("sherd", "sherds")}</small></h2>
     <p class="finding">{finding(pit, @neighbors)}</p>
-    if pit.is_shelved() {
-      <p class="margin">"Its margin for chance is {points(margins.margin(pit))} percentage points."</p>
+    if leeway.of(bench.dig, pit.id) is some(run) {
+      <p>
+        <span class="margin">
+          "Its margin for chance is {points(margins.margin(pit))} percentage points."
+        </span>" "
+        <span class="leeway">{describe(run)}</span>
+      </p>
     }
     <Comparison pit={pit} neighbors={@neighbors}/>
     <footer>
@@ -82,6 +88,11 @@ fn finding(pit: Pit, neighbors: Neighbors) -> Text {
   }
 
   sentences.join(" ")
+}
+
+fn describe(run: Run) -> Text {
+  if run.top == run.bottom { return "It has no leeway." }
+  "Its leeway runs from {bench.shelved[run.top].name} to {bench.shelved[run.bottom].name}."
 }
 
 fn lines(pit: Pit, neighbors: Neighbors) -> List<Line> {

@@ -45,7 +45,7 @@ spec fn exact_move(pits: [Pit], from: Int, to: Int) -> [Pit] {
   pits.without(from)[..to] + [pits[from]] + pits.without(from)[to..]
 }
 
-spec fn may_move(shelves: [Pit], from: Int, to: Int, clues: [Pin]) -> Bool {
+pub spec fn may_move(shelves: [Pit], from: Int, to: Int, clues: [Pin]) -> Bool {
   require 0 <= from < shelves.size and 0 <= to < shelves.size
 
   is_allowed(exact_move(shelves, from, to).map(pit => pit.id), clues)
