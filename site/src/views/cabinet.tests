@@ -26,7 +26,11 @@ fn expect_marks(tab: BrowserTab, pairs: [Text], out_of: Int) {
     == ["{pairs.size} of {out_of} pairs of neighbors could swap."]
 }
 
+fn lit(tab: BrowserTab) -> List<Text> { tab.texts(css(".lit .name")) }
+
 fn expect_leeway(tab: BrowserTab, name: Str, run: [Text]) {
+  tab.hover("Look at {name}")
+  expect lit(tab) == run
   expect look_up(tab, name, ".leeway")
     == if run.size == 1 {
       "It has no leeway."
@@ -141,4 +145,50 @@ test "a pit can still be dragged beyond its leeway" {
   tab.drag("Move P", "Move S")
   expect shelves(tab) == ["N", "Q", "R", "S", "P"] and marked_pairs(tab) == ["Q and R"]
   expect_leeway(tab, "P", ["P"])
+}
+
+test "the label that was last pointed at or focused has its leeway lit, until it's left" {
+  tab = open_tab("/")
+  import_table(tab, three_alike)
+  tab.hover(css("h1"))
+  expect lit(tab).is_empty()
+  tab.focus("Look at P")
+  expect lit(tab) == ["P", "Q"]
+  tab.hover("Look at S")
+  expect lit(tab) == ["S"]
+  tab.hover(css("h1"))
+  expect lit(tab) == ["P", "Q"]
+  tab.hover("Look at S")
+  tab.focus("Look at R")
+  expect lit(tab) == ["Q", "R"]
+  tab.focus("Jumble")
+  expect lit(tab).is_empty()
+}
+
+test "a lit leeway follows Undo, and goes out for good when its pit leaves the shelves" {
+  tab = open_tab("/")
+  import_table(tab, three_alike)
+  set_aside(tab, "Q")
+  tab.click("Put back Q")
+  expect lit(tab).is_empty()
+  pin_pair(tab, "R", "Q")
+  tab.focus("Look at Q")
+  expect lit(tab) == ["P", "Q"]
+  tab.press("ctrl+z")
+  expect lit(tab) == ["P", "Q", "R"]
+  tab.press("ctrl+z")
+  expect shelves(tab) == ["N", "P", "R", "S"] and lit(tab).is_empty()
+  tab.press("ctrl+shift+z")
+  expect shelves(tab).has("Q") and lit(tab).is_empty()
+}
+
+test "a lit leeway stays with its label when Undo moves that shelf" {
+  tab = open_tab("/")
+  import_table(tab, three_alike)
+  tab.click("Turn over")
+  tab.focus("Look at {each("P", "R")}")
+  before = lit(tab)
+  tab.press("ctrl+z")
+  wait(1s)
+  expect before.size == 2 and lit(tab) == before.reversed()
 }

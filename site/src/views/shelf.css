@@ -16,6 +16,16 @@
 
 .loose .tag { background: #f7c558 }
 
+/* This is a layer of its own, so that it doesn't wait for a loose shelf's transition. */
+.lit::before {
+  content: "";
+  position: absolute;
+  inset: 0;
+  border: solid #bfe6e0;
+  border-width: 0 3px;
+  background: #bfe6e030;
+}
+
 /* The shaking waits for the last slide to end. */
 @media (prefers-reduced-motion: no-preference) {
   .loose { transition: all 0.5s 1.1s; animation: shake 0.13s 0.65s 7 }

@@ -10,18 +10,22 @@ import ./swap_mark { SwapMark }
 // This is the height of the plank in shelf.css.
 const plank = 5
 
-// `swaps_with` is the pit below, if the two could swap.
-pub view Shelf(pit: Pit, place: Int, swaps_with: Pit?, layout: Chart, is_dragging: Bool) {
+// `swaps_with` is the pit below, if the two could swap. The handlers say whether its label has the pointer or the focus.
+pub view Shelf(pit: Pit, place: Int, swaps_with: Pit?, layout: Chart, is_dragging: Bool, is_lit: Bool, on.point: Bool, on.focus: Bool) {
   live is_loose = inspection.loose.any(misfit => misfit.id == pit.id)
 
   // During a drag, the sortable list slides the shelves itself.
   <Sliding class="shelf" place={place} is_enabled={not is_dragging}>
-    <div class="plank" class.loose={@is_loose and not is_dragging}>
+    <div class="plank" class.lit={is_lit} class.loose={@is_loose and not is_dragging}>
       <button
         class="plain tag"
         aria-label="Look at {pit.name}"
         data-tip="Look at {pit.name}"
         on.click={inspection.look_at(pit.id)}
+        on.pointerenter={on.point(true)}
+        on.pointerleave={on.point(false)}
+        on.focus={on.focus(true)}
+        on.blur={on.focus(false)}
       >
         <span class="name">{pit.name}</span>
       </button>
