@@ -69,3 +69,18 @@ test "a spindle starts as wide as the top shelf's row" {
   outline = tab.attribute(css(".spindles path:first-child"), "d") else ""
   expect outline.starts_with("M{reach.to_fixed(1)},0.0 ")
 }
+
+test "once a loose shelf is at rest, its sherds are on their spindles' center lines" {
+  tab = open_tab("/")
+  tab.resize(each(360, 1280), 900)
+  tab.set_reduced_motion(true)
+  sort_fully(tab)
+  spindles = tab.bounding_boxes(css(".spindles path"))
+
+  // Badger Sett has the first six styles, which are drawn from right to left.
+  strips = tab.bounding_boxes(css(".loose .strip")).reversed()
+  expect strips.size == 6
+  for at, strip in strips {
+    expect (strip.x + strip.width / 2.0 - spindles[at].x - spindles[at].width / 2.0).abs() < 0.5
+  }
+}

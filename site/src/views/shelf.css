@@ -3,18 +3,20 @@
 .plank {
   position: relative;
   height: var(--shelf-height);
+  transform-origin: bottom;
   background: linear-gradient(#8a5d38, #553519) bottom / 100% 5px no-repeat;
 }
 
+/* It tilts about its plank, and only its label slides, so its sherds stay on their spindles. */
 .loose {
   z-index: 1;
-  translate: 12px 1px;
+  translate: 0 1px;
   rotate: 0.55deg;
   background-color: #f2b13a29;
   box-shadow: 0 6px 10px #0009;
 }
 
-.loose .tag { background: #f7c558 }
+.loose .tag { translate: 12px; background: #f7c558 }
 
 /* This is a layer of its own, so that it doesn't wait for a loose shelf's transition. */
 .lit::before {
@@ -29,6 +31,7 @@
 /* The shaking waits for the last slide to end. */
 @media (prefers-reduced-motion: no-preference) {
   .loose { transition: all 0.5s 1.1s; animation: shake 0.13s 0.65s 7 }
+  .loose .tag { transition: translate 0.5s 1.1s }
 }
 
 @keyframes shake {
@@ -80,7 +83,8 @@
 
 @media (max-width: 720px) {
   .tag { left: 24px; max-width: calc(var(--names) - 25px); padding: 0 4px; font-size: 0.78rem }
-  .loose { translate: 5px 1px; rotate: 1.2deg }
+  .loose { rotate: 1.2deg }
+  .loose .tag { translate: 3px }
   .between { left: 2px }
   .count { display: none }
 }
