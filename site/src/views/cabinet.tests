@@ -192,3 +192,13 @@ test "a lit leeway stays with its label when Undo moves that shelf" {
   wait(1s)
   expect before.size == 2 and lit(tab) == before.reversed()
 }
+
+test "a label's tooltip hides no label or mark in its leeway" {
+  tab = open_tab("/")
+  import_table(tab, three_alike)
+  wait(1s)
+  tab.hover("Look at Q")
+  wait(1s)
+  tip = tab.bounding_box(css("[role=tooltip]"))
+  expect not tab.bounding_boxes(css(".tag, .between")).any(box => box.overlaps(tip))
+}

@@ -21,6 +21,7 @@ pub view Shelf(pit: Pit, place: Int, swaps_with: Pit?, layout: Chart, is_draggin
         class="plain tag"
         aria-label="Look at {pit.name}"
         data-tip="Look at {pit.name}"
+        data-tip-side="right"
         on.click={inspection.look_at(pit.id)}
         on.pointerenter={on.point(true)}
         on.pointerleave={on.point(false)}
