@@ -19,6 +19,8 @@ test "the mixed pit shakes loose once the shelves settle, and a closer look says
     css(".finding"),
     "Cord-marked makes up 23% of this pit, against 0% in Well and 0% in Long Ditch.",
   )
+  expect tab.texts(css("dialog thead th"))
+    == ["Style", "Sherds", "Above: Well", "Here", "Below: Long Ditch"]
   expect tab.texts(css("dialog tbody tr:nth-child(3) > *")) == ["Zigzag", "15", "2%", "9%", "26%"]
 }
 
@@ -92,7 +94,7 @@ test "a closer look pauses the sorting, and the top pit has nothing above it" {
   tab.click("Sort the shelves")
   before = shelves(tab)
   tab.click("Look at Kiln")
-  expect tab.texts(css("dialog thead th")) == ["Style", "Sherds", "Here", "Below"]
+  expect tab.texts(css("dialog thead th")) == ["Style", "Sherds", "Here", "Below: Old Ford"]
   wait(5s)
   tab.press("escape")
   expect shelves(tab) == before and tab.count(css("dialog")) == 0
@@ -176,4 +178,15 @@ test "a pit that may be chance is listed only while the shelves are settled, and
 
   // The list has gone, and the focus stays near where it was.
   expect tab.is_focused(css("aside"))
+}
+
+test "the neighbors' names fit a closer look on a phone, however long they are" {
+  tab = open_tab("/")
+  tab.resize(360, 740)
+  (above, below) = ("Trench_14_context_2031_lower_fill", "The ditch behind the old granary wall")
+  import_table(tab, "Pit,Plain,Glazed\n{above},9,1\nWell,5,5\n{below},1,9")
+  tab.click("Look at Well")
+  expect tab.texts(css("dialog thead th"))[2..] == ["Above: {above}", "Here", "Below: {below}"]
+  expect not tab.overflows_horizontally(css("dialog"))
+  expect not tab.overflows_horizontally(css("dialog .data-table"))
 }

@@ -113,7 +113,7 @@ view Comparison(pit: Pit, neighbors: Neighbors) {
     data_table.column("count", "Sherds", sortable: false),
     data_table.column(
       "above",
-      "Above",
+      "Above: {neighbors.above?.name else ""}",
       sortable: false,
       hidden: neighbors.above is none,
       numeric: true,
@@ -121,7 +121,7 @@ view Comparison(pit: Pit, neighbors: Neighbors) {
     data_table.column("here", "Here", sortable: false, numeric: true),
     data_table.column(
       "below",
-      "Below",
+      "Below: {neighbors.below?.name else ""}",
       sortable: false,
       hidden: neighbors.below is none,
       numeric: true,
