@@ -1,4 +1,5 @@
 // The table in which counts are entered.
+import browser
 import icons { Icon }
 import extra/data_table
 import extra/data_table/grid
@@ -42,14 +43,24 @@ pub view Counts() {
   </section>
 }
 
+// A heading of one or two short words can wrap, in a column that's only as wide as a count needs.
+fn column_for(style: Style) -> data_table.Column {
+  spaced = style.name.replace("-", " ")
+  words = spaced.words().list()
+  is_short = words.size <= 2 and words.all(word => word.char_count() <= 8)
+  data_table.column(
+    field_of(style.ware),
+    style.name,
+    sortable: false,
+    width: if is_short { 76 } else { 108 },
+  )
+}
+
 fn columns_for(styles: [Style]) -> List<data_table.Column> {
   var columns: List<data_table.Column> = [
     data_table.column("name", "Pit", sortable: false, width: 130),
   ]
-  for style in styles {
-    columns.push(data_table.column(field_of(style.ware), style.name, sortable: false, width: 108))
-  }
-
+  for style in styles { columns.push(column_for(style)) }
   columns.push(data_table.column("total", "Total", sortable: false, width: 72, cell_class: "muted"))
   columns.push(data_table.actions_column("Remove", width: 48))
   columns
@@ -75,6 +86,20 @@ view CountGrid() {
     @cursor.cancel()
   }
 
+  // A scroll bar won't do for a sign, since many browsers hide theirs.
+  var room: F64? = none
+  live is_too_wide =
+    @room is some(room) and F64(data_table.total_width(@table.visible_columns)) > room
+
+  fn measure(element: HTMLElement) {
+    ResizeObserver(entries => @room = entries.last()?.content_rect.width).observe(element)
+  }
+
+  if @is_too_wide {
+    <p class="scroll-hint">
+      <Icon name={icons.move_horizontal}/>"Scroll sideways for more columns"
+    </p>
+  }
   <grid.Grid
     class="pin-first"
     table={@table}
@@ -82,6 +107,7 @@ view CountGrid() {
     label="Counts of sherds"
     empty="There are no pits yet."
     style.max-height="70vh"
+    on.mount={measure(element)}
   >
     view cell(row, field) {
       if field == "actions" {
