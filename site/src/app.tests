@@ -42,6 +42,11 @@ test "the help opens and closes" {
   tab = open_tab("/")
   tab.click("How it works")
   expect tab.has_text(css("dialog"), "over 10 percentage points")
+  for words in ["150 percentage points", "rule of thumb", "May be chance", "leeway"] {
+    expect tab.has_text(css("dialog"), words)
+  }
+
+  expect tab.has_text(css("dialog"), "An unmarked pair isn't proved to be in order.")
   tab.click("Back to the dig")
   expect tab.count(css("dialog")) == 0
 }

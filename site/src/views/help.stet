@@ -2,6 +2,7 @@
 import icons { Icon }
 import widgets/dialog
 import ../rules/finds { whole }
+import ../rules/margins
 import ../rules/misfits
 
 pub view Help() {
@@ -39,15 +40,40 @@ view Method() {
     " is the styles' peaks, divided by all the climbing in their columns. It's 100% when no style "
     "fades and comes back. Sorting keeps only the moves that raise it, and may miss the best order."
   </p>
-  <p>
-    <strong>"A pit shakes loose"</strong>
-    " if the settled shelves would lose over {misfits.tolerance * 100 / whole} percentage points of "
-    "needless climbing without it. Click any pit's label for a closer look."
-  </p>
+  <Chance/>
   <p>
     <strong>"The order is only a suggestion."</strong>
     " Another may fit as well, and pits differ by use and by place as well as by age. The sample "
     "digs are invented."
+  </p>
+}
+
+view Chance() {
+  <p>
+    <strong>"A pit's margin"</strong>
+    " allows for chance. It's {margins.margin_of_one_sherd * 100 / whole} percentage points divided "
+    "by the square root of its total of sherds, so the fewer the sherds, the wider it is. It's only "
+    "a rule of thumb. Click any pit's label to see it, in a closer look."
+  </p>
+  <p>
+    <strong>"A pit is a misfit"</strong>
+    " if the settled shelves would lose over {misfits.tolerance * 100 / whole} percentage points of "
+    "needless climbing without it. Two neighbors can be misfits together, and each then counts for "
+    "half of what they save. A misfit shakes loose if it saves more than its margin. Otherwise it "
+    "has too few sherds to judge, and is listed under “May be chance”."
+  </p>
+  <p>
+    <strong>"Two pits are alike"</strong>
+    " if the differences between their shares of each style add up to no more than their two "
+    "margins together. One may then pass the other, unless a pin or a chain of pins puts either "
+    "first. Neighbors that may pass each other get a mark, to say that they could swap. An unmarked "
+    "pair isn't proved to be in order."
+  </p>
+  <p>
+    <strong>"A pit's leeway"</strong>
+    " is the run of shelves that it could move through, up and down, before it met a pit that it "
+    "may not pass. Point at its label, or focus it, to light up that run. You can still drag it "
+    "further."
   </p>
 }
 
