@@ -11,7 +11,9 @@ pub view LoosePanel() {
   <section class="panel" aria-label="Shaken loose" tabindex="-1">
     <h2>"Shaken loose"</h2>
     if not sorting.is_settled {
-      <p>"Once the shelves settle, any pit that still fits badly will shake loose, unless it may be chance."</p>
+      <p>
+        "Once the shelves settle, any pit that still fits badly will shake loose, unless it may be chance."
+      </p>
     } else if inspection.loose.is_empty() {
       <p>"No single pit, or pair of neighbors, fits badly enough to shake loose."</p>
     }
@@ -37,10 +39,17 @@ view MisfitRow(misfit: Misfit, is_loose: Bool) {
 
   <div class="misfit">
     <Pot ware={style.ware} size={34}/>
-    <p><strong>{name}</strong>" "<small>if is_loose { "spoils the {style.name} spindle" } else { "has too few sherds to judge" }</small></p>
+    <p>
+      <strong>{name}</strong>" "
+      <small>
+        if is_loose { "spoils the {style.name} spindle" } else { "has too few sherds to judge" }
+      </small>
+    </p>
     <button
       class="small"
-      aria-label={if is_loose { "Look at why {name} is loose" } else { "Look at why {name} may be chance" }}
+      aria-label={
+        if is_loose { "Look at why {name} is loose" } else { "Look at why {name} may be chance" }
+      }
       on.click={inspection.look_at(misfit.id)}
     >
       <Icon name={icons.search}/>"Look"

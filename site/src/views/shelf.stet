@@ -10,8 +10,18 @@ import ./swap_mark { SwapMark }
 // This is the height of the plank in shelf.css.
 const plank = 5
 
-// `swaps_with` is the pit below, if the two could swap. The handlers say whether its label has the pointer or the focus.
-pub view Shelf(pit: Pit, place: Int, swaps_with: Pit?, layout: Chart, is_dragging: Bool, is_lit: Bool, on.point: Bool, on.focus: Bool) {
+// `swaps_with` is the pit below, if the two could swap. The handlers say whether its label has the
+// pointer or the focus.
+pub view Shelf(
+  pit: Pit,
+  place: Int,
+  swaps_with: Pit?,
+  layout: Chart,
+  is_dragging: Bool,
+  is_lit: Bool,
+  on.point: Bool,
+  on.focus: Bool,
+) {
   live is_loose = inspection.loose.any(misfit => misfit.id == pit.id)
 
   // During a drag, the sortable list slides the shelves itself.
