@@ -1,15 +1,13 @@
 // Which pits could change places, for all that their sherds and the pins can tell.
-import ./dig { Dig, may_move }
+import ./dig { Dig, exact_move, may_move, shelf_order }
 import ./finds { Pit, PitId }
-import ./margins { are_alike }
-import ./pins { Pin, has_chain, precedes }
+import ./margins { are_alike, is_alike }
+import ./pins { Pin, has_chain, is_allowed, place, precedes }
+
+part proofs/leeway
 
 spec fn could_swap(a: Pit, b: Pit, style_count: Size, pins: [Pin]) -> Bool {
-  a.is_shelved()
-    and b.is_shelved()
-    and are_alike(a, b, style_count)
-    and not precedes(pins, a.id, b.id)
-    and not precedes(pins, b.id, a.id)
+  is_alike(a, b, style_count) and not precedes(pins, a.id, b.id) and not precedes(pins, b.id, a.id)
 }
 
 fn may_pass(a: Pit, b: Pit, style_count: Size, pins: [Pin]) -> Bool {
@@ -21,13 +19,16 @@ fn may_pass(a: Pit, b: Pit, style_count: Size, pins: [Pin]) -> Bool {
     and not has_chain(pins, b.id, a.id)
 }
 
+spec fn are_marks(marked: [Bool], shelves: [Pit], style_count: Size, pins: [Pin]) -> Bool {
+  marked.size == max(0, shelves.size - 1) and every at, is_marked in marked {
+    is_marked == could_swap(shelves[at], shelves[at + 1], style_count, pins)
+  }
+}
+
 // For each shelf but the last, whether it could swap with the one below.
 pub fn marks(shelves: [Pit], style_count: Size, pins: [Pin]) -> List<Bool> {
   require shelves.all(pit => pit.is_shelved())
-  claim result.size == max(0, shelves.size - 1)
-  claim every at, is_marked in result {
-    is_marked == could_swap(shelves[at], shelves[at + 1], style_count, pins)
-  }
+  claim are_marks(result, shelves, style_count, pins)
 
   List.filled_by(
     max(0, shelves.size - 1),
@@ -35,9 +36,21 @@ pub fn marks(shelves: [Pit], style_count: Size, pins: [Pin]) -> List<Bool> {
   )
 }
 
-pub proof fn marks_turn_over(shelves: [Pit], turned: [Pit], style_count: Size, pins: [Pin]) {
-  require shelves.all(pit => pit.is_shelved()) and identical(turned, shelves.reversed()[..])
-  claim marks(turned, style_count, pins) == marks(shelves, style_count, pins).reversed()
+// So the same pairs are marked either way up.
+pub proof fn marks_turn_over(
+  up: [Bool],
+  down: [Bool],
+  shelves: [Pit],
+  style_count: Size,
+  pins: [Pin],
+) {
+  require are_marks(up, shelves, style_count, pins)
+  require are_marks(down, shelves.reversed(), style_count, pins)
+  claim down == up.reversed()
+
+  prove every at in 0..down.size { down[at] == up[up.size - 1 - at] } by {
+    swaps_either_way(shelves[up.size - at], shelves[up.size - 1 - at], style_count, pins)
+  }
 }
 
 // The shelves from row `top` to row `bottom`, with both ends.
@@ -89,24 +102,28 @@ pub fn of(dig: Dig, id: PitId) -> Run? {
 
   shelved = dig.shelved()
   row = try shelved.find_where(pit => pit.id == id)
-  run_from(shelved, row, dig.styles.size, dig.pins)
+  found = run_from(shelved, row, dig.styles.size, dig.pins)
+  proof shelves_suit_chains(dig)
+  prove every to in found.top..=found.bottom { may_move(shelves, row, to, dig.pins) } by {
+    passing_is_allowed(shelves, row, to, dig.pins)
+  }
+
+  found
 }
 
 // So each leeway has the same pits either way up.
 pub proof fn leeway_turns_over(
+  up: Run,
+  down: Run,
   shelves: [Pit],
-  turned: [Pit],
   row: Size,
   style_count: Size,
   pins: [Pin],
 ) {
   spec last = shelves.size - 1
 
-  require shelves.all(pit => pit.is_shelved()) and identical(turned, shelves.reversed()[..])
-  require row <= last
+  require is_leeway(up, shelves, row, style_count, pins)
+  require is_leeway(down, shelves.reversed(), last - row, style_count, pins)
 
-  claim run_from(turned, last - row, style_count, pins).top
-    == last - run_from(shelves, row, style_count, pins).bottom
-  claim run_from(turned, last - row, style_count, pins).bottom
-    == last - run_from(shelves, row, style_count, pins).top
+  claim down.top == last - up.bottom and down.bottom == last - up.top
 }

@@ -53,12 +53,26 @@ spec fn others(pits: [Pit], loose: [Misfit]) -> [Pit] {
 
 // It's one of a run of these pits that fits badly, and has that run's saving and its own margin.
 spec fn is_found_among(misfit: Misfit, pits: [Pit], style_count: Size) -> Bool {
+  opaque
+
   any start in 0..pits.size {
     fits_badly(pits, style_count, start, misfit.shared_by)
       and misfit.saved == saving(pits, style_count, start, start + misfit.shared_by)
       and any at in start..start + misfit.shared_by {
         misfit.id == pits[at].id and pits[at].is_shelved() and misfit.margin == margin(pits[at])
       }
+  }
+}
+
+// What each saved is what it saved then, with the worse ones already left out.
+spec fn are_found_in_turn(found: [Misfit], shelved: [Pit], style_count: Size) -> Bool {
+  opaque
+
+  every at, misfit in found {
+    any worse in 0..=at {
+      at < worse + misfit.shared_by
+        and is_found_among(misfit, others(shelved, found[..worse]), style_count)
+    }
   }
 }
 
@@ -69,19 +83,18 @@ pub fn find(shelved: [Pit], style_count: Size) -> List<Misfit> {
   claim result.is_empty() == is_snug(shelved, style_count)
   claim is_snug(others(shelved, result), style_count)
 
-  // What it saved is what it saved then, with the worse ones already left out.
-  claim every at, misfit in result {
-    any worse in 0..=at {
-      at < worse + misfit.shared_by
-        and is_found_among(misfit, others(shelved, result[..worse]), style_count)
-    }
-  }
+  claim are_found_in_turn(result, shelved, style_count)
+  claim if shelved.all_distinct(pit => pit.id) { result.all_distinct(misfit => misfit.id) }
 
   var found = List<Misfit>(), remaining: List<Pit> = shelved
   while worst_of(remaining, style_count) is some(worst) {
     invariant remaining == others(shelved, found)
     invariant found.is_empty() or not is_snug(shelved, style_count)
+    invariant are_found_in_turn(found, shelved, style_count)
+    invariant if shelved.all_distinct(pit => pit.id) { found.all_distinct(misfit => misfit.id) }
 
+    proof found_next(shelved, found, worst, style_count)
+    proof if shelved.all_distinct(pit => pit.id) { found_once(shelved, found, worst, style_count) }
     proof left_out_in_turn(shelved, found, worst)
     remaining.retain(pit => not worst.any(misfit => misfit.id == pit.id))
     found.append(worst)
@@ -114,8 +127,13 @@ pub fn judge(found: [Misfit]) -> Verdict {
 
 spec fn are_to_blame(loose: [Misfit], pits: [Pit], style_count: Size) -> Bool {
   any start in 0..pits.size {
-    fits_badly(pits, style_count, start, loose.size)
-      and every at, misfit in loose { misfit.id == pits[start + at].id }
+    fits_badly(pits, style_count, start, loose.size) and every at, misfit in loose {
+      misfit.id == pits[start + at].id
+        and misfit.saved == saving(pits, style_count, start, start + loose.size)
+        and misfit.shared_by == loose.size
+        and pits[start + at].is_shelved()
+        and misfit.margin == margin(pits[start + at])
+    }
   }
 }
 

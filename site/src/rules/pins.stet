@@ -34,9 +34,24 @@ pub fn has_chain(pins: [Pin], earlier: PitId, later: PitId) -> Bool {
 
   var reached: List<PitId> = [earlier], done = 0
   while done < reached.size {
+    invariant 0 <= done <= reached.size and reached.has(earlier)
+    invariant every id in reached { id == earlier or precedes(pins, earlier, id) }
+    invariant every pin in pins {
+      if reached[..done].has(pin.earlier) { reached.has(pin.later) and pin.later != later }
+    }
+
     from = reached[done]
-    for pin in pins {
+    spec before = reached
+    for at, pin in pins {
+      invariant before.is_prefix_of(reached)
+      invariant every id in reached { id == earlier or precedes(pins, earlier, id) }
+      invariant every seen in pins[..at] {
+        if seen.earlier == from { reached.has(seen.later) and seen.later != later }
+      }
+
       if pin.earlier != from { continue }
+      proof pinned_precedes(pins, pin)
+      proof chains_join(pins, earlier, from, pin.later)
       if pin.later == later { return true }
       if not reached.has(pin.later) { reached.push(pin.later) }
     }
@@ -44,6 +59,7 @@ pub fn has_chain(pins: [Pin], earlier: PitId, later: PitId) -> Bool {
     done += 1
   }
 
+  proof no_chain_leaves(reached, pins, earlier, later)
   false
 }
 

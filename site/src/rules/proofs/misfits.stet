@@ -18,3 +18,25 @@ proof fn left_out_in_turn(pits: [Pit], first: [Misfit], second: [Misfit]) {
 
   if pits.size > 0 { left_out_in_turn(pits[..pits.size - 1], first, second) }
 }
+
+proof fn found_next(pits: [Pit], first: [Misfit], second: [Misfit], style_count: Size) {
+  require are_found_in_turn(first, pits, style_count)
+  require are_to_blame(second, others(pits, first), style_count)
+  claim are_found_in_turn(first + second, pits, style_count)
+
+  prove every misfit in second {
+    misfit.shared_by == second.size and is_found_among(misfit, others(pits, first), style_count)
+  }
+
+  prove every worse in 0..=first.size { identical((first + second)[..worse], first[..worse]) }
+  prove identical((first + second)[..first.size], first)
+}
+
+proof fn found_once(pits: [Pit], first: [Misfit], second: [Misfit], style_count: Size) {
+  require pits.all_distinct(pit => pit.id) and first.all_distinct(misfit => misfit.id)
+  require are_to_blame(second, others(pits, first), style_count)
+  claim (first + second).all_distinct(misfit => misfit.id)
+
+  prove others(pits, first).all_distinct(pit => pit.id)
+  prove second.all_distinct(misfit => misfit.id)
+}

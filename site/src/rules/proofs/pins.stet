@@ -159,3 +159,31 @@ proof fn suits_chain(links: [Pin], asked: [PitId], pins: [Pin], a: PitId, b: Pit
 
   if links.size > 1 { suits_chain(links[1..], asked, pins, links[0].later, b) }
 }
+
+// If every pin from these pits leads to another of them, and none to `b`, then no chain does.
+proof fn no_chain_leaves(reached: [PitId], pins: [Pin], a: PitId, b: PitId) {
+  require reached.has(a)
+  require every pin in pins {
+    if reached.has(pin.earlier) { reached.has(pin.later) and pin.later != b }
+  }
+
+  claim not precedes(pins, a, b)
+
+  prove every chain: Chain { not is_chain(chain.links, pins, a, b) } by {
+    chain_stays(chain.links, reached, pins, a, b)
+  }
+}
+
+proof fn chain_stays(links: [Pin], reached: [PitId], pins: [Pin], a: PitId, b: PitId) {
+  require reached.has(a)
+  require every pin in pins {
+    if reached.has(pin.earlier) { reached.has(pin.later) and pin.later != b }
+  }
+
+  decreases links.size
+  claim not is_chain(links, pins, a, b)
+
+  if links.size > 1 and is_chain(links, pins, a, b) {
+    chain_stays(links[1..], reached, pins, links[0].later, b)
+  }
+}
