@@ -1,8 +1,8 @@
 // Which pits could change places, for all that their sherds and the pins can tell.
-import ./dig { Dig, exact_move, may_move, shelf_order }
+import ./dig { Dig, may_move }
 import ./finds { Pit, PitId }
 import ./margins { are_alike, is_alike }
-import ./pins { Pin, has_chain, is_allowed, place, precedes }
+import ./pins { Pin, has_chain, place, precedes }
 
 part proofs/leeway
 

@@ -90,8 +90,6 @@ pub fn find(shelved: [Pit], style_count: Size) -> List<Misfit> {
   while worst_of(remaining, style_count) is some(worst) {
     invariant remaining == others(shelved, found)
     invariant found.is_empty() or not is_snug(shelved, style_count)
-    invariant are_found_in_turn(found, shelved, style_count)
-    invariant if shelved.all_distinct(pit => pit.id) { found.all_distinct(misfit => misfit.id) }
 
     proof found_next(shelved, found, worst, style_count)
     proof if shelved.all_distinct(pit => pit.id) { found_once(shelved, found, worst, style_count) }

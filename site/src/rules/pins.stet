@@ -34,20 +34,14 @@ pub fn has_chain(pins: [Pin], earlier: PitId, later: PitId) -> Bool {
 
   var reached: List<PitId> = [earlier], done = 0
   while done < reached.size {
-    invariant 0 <= done <= reached.size and reached.has(earlier)
-    invariant every id in reached { id == earlier or precedes(pins, earlier, id) }
+    // Every pin from a pit that's done has been followed.
     invariant every pin in pins {
       if reached[..done].has(pin.earlier) { reached.has(pin.later) and pin.later != later }
     }
 
     from = reached[done]
-    spec before = reached
-    for at, pin in pins {
-      invariant before.is_prefix_of(reached)
+    for pin in pins {
       invariant every id in reached { id == earlier or precedes(pins, earlier, id) }
-      invariant every seen in pins[..at] {
-        if seen.earlier == from { reached.has(seen.later) and seen.later != later }
-      }
 
       if pin.earlier != from { continue }
       proof pinned_precedes(pins, pin)

@@ -39,7 +39,7 @@ proof fn shelves_turn_too(pits: [Pit]) {
   if pits.size > 0 { shelves_turn_too(pits[1..]) }
 }
 
-pub spec fn exact_move(pits: [Pit], from: Int, to: Int) -> [Pit] {
+spec fn exact_move(pits: [Pit], from: Int, to: Int) -> [Pit] {
   require 0 <= from < pits.size and 0 <= to < pits.size
 
   pits.without(from)[..to] + [pits[from]] + pits.without(from)[to..]

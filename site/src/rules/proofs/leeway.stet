@@ -21,7 +21,6 @@ proof fn shelves_suit_chains(of_dig: Dig) {
   ids = of_dig.pits.map(pit => pit.id)
   prove every at, pit in of_dig.pits { place(ids, pit.id) == at }
   pins.suits_every_chain(ids, of_dig.pins)
-  prove suits_chains(of_dig.pits, of_dig.pins)
 }
 
 // A move changes the order of only the pit and those that it passes.
@@ -35,13 +34,4 @@ proof fn passing_is_allowed(shelves: [Pit], from: Int, to: Int, clues: [Pin]) {
   }
 
   claim may_move(shelves, from, to, clues)
-
-  moved = exact_move(shelves, from, to)
-  prove suits_chains(moved, clues)
-  suited_is_allowed(moved, clues)
-}
-
-proof fn suited_is_allowed(pits: [Pit], clues: [Pin]) {
-  require suits_chains(pits, clues)
-  claim is_allowed(pits.map(pit => pit.id), clues)
 }

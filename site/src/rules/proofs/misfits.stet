@@ -36,7 +36,4 @@ proof fn found_once(pits: [Pit], first: [Misfit], second: [Misfit], style_count:
   require pits.all_distinct(pit => pit.id) and first.all_distinct(misfit => misfit.id)
   require are_to_blame(second, others(pits, first), style_count)
   claim (first + second).all_distinct(misfit => misfit.id)
-
-  prove others(pits, first).all_distinct(pit => pit.id)
-  prove second.all_distinct(misfit => misfit.id)
 }
