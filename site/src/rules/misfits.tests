@@ -58,6 +58,25 @@ test "half of what two neighbors save isn't rounded before it's judged" {
   expect odd.loose.map(misfit => (misfit.saved, misfit.margin)) == [(3333, 1666), (3333, 1666)]
 }
 
+fn savings_among_eight(odd: [List<Count>]) -> List<(Int, Int)> {
+  rows: List<List<Count>> = [
+    [300, 0, 0, 0],
+    [200, 100, 0, 0],
+    [100, 200, 0, 0],
+    [0, 300, 0, 0],
+    [0, 150, 150, 0],
+    [0, 0, 300, 0],
+  ]
+  last: List<Count> = [0, 0, 0, 300]
+  misfits_of(rows + odd + [last]).map(misfit => (misfit.saved, misfit.shared_by))
+}
+
+test "a misfit has what it saved alone, or with its neighbor" {
+  expect savings_among_eight([[5, 0, 15, 5]]) == [(2000, 1)]
+  expect savings_among_eight([[15, 0, 60, 25]]) == [(1500, 1)]
+  expect savings_among_eight([[32, 0, 48, 20], [8, 0, 8, 9]]) == [(3200, 2), (3200, 2)]
+}
+
 // What follows is README.md's rule, worked out the slow way. It shares no code with the page.
 
 fn needless_climbing(pits: [Pit], style: Int) -> Int {
