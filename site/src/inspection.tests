@@ -161,6 +161,8 @@ test "two neighbors are each judged on half of what they save, against their own
   expect score(tab) == "92.5%"
   expect_judged(tab, ["X"], ["Y"])
   expect_margin(tab, "Y", "30.00")
+  expect look_up(tab, "Y", ".finding")
+    == "A makes up 32% of this pit, against 32% in X and 0% in T. That may be chance, since it has too few sherds to judge."
 }
 
 test "a pit that may be chance is listed only while the shelves are settled, and can be set aside" {

@@ -83,7 +83,7 @@ fn finding(pit: Pit, neighbors: Neighbors) -> Text {
     sentences.push("This pit hasn't shaken loose.")
   }
 
-  if pit.total() < small_sample {
+  if pit.total() < small_sample and not inspection.may_be_chance.any(it => it.id == pit.id) {
     sentences.push("With so few sherds, its shares owe a lot to chance.")
   }
 
