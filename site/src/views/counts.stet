@@ -43,33 +43,29 @@ pub view Counts() {
   </section>
 }
 
-// A heading of one or two short words can wrap, in a column that's only as wide as a count needs.
-fn column_for(style: Style) -> data_table.Column {
-  spaced = style.name.replace("-", " ")
-  words = spaced.words().list()
-  is_short = words.size <= 2 and words.all(word => word.char_count() <= 8)
-  data_table.column(
-    field_of(style.ware),
-    style.name,
-    sortable: false,
-    width: if is_short { 76 } else { 108 },
+// The styles share the room that's left, down to the width that a count needs. Their names play no
+// part, since one is saved as its field is left, and would move the button that's being pressed.
+fn columns_for(styles: [Style], room: Int) -> List<data_table.Column> {
+  name = data_table.column("name", "Pit", sortable: false, width: 130)
+  total = data_table.column("total", "Total", sortable: false, width: 72, cell_class: "muted")
+  remove = data_table.actions_column("Remove", width: 48)
+  spare = room - data_table.total_width([name, total, remove])
+  counts = styles.map(
+    style => data_table.column(
+      field_of(style.ware),
+      style.name,
+      sortable: false,
+      width: (spare / styles.size).clamp(76, 108),
+    )
   )
-}
-
-fn columns_for(styles: [Style]) -> List<data_table.Column> {
-  var columns: List<data_table.Column> = [
-    data_table.column("name", "Pit", sortable: false, width: 130),
-  ]
-  for style in styles { columns.push(column_for(style)) }
-  columns.push(data_table.column("total", "Total", sortable: false, width: 72, cell_class: "muted"))
-  columns.push(data_table.actions_column("Remove", width: 48))
-  columns
+  [name] + counts + [total, remove]
 }
 
 view CountGrid() {
+  var room = Int.max_value()
+  live columns = columns_for(bench.dig.styles, @room)
   live rows = bench.dig.pits.map(pit => Row(pit, bench.dig.styles))
-  live table =
-    data_table.table(@rows, row => "{row.id}", columns_for(bench.dig.styles), is_paged: false)
+  live table = data_table.table(@rows, row => "{row.id}", @columns, is_paged: false)
   live cursor = grid.cursor(
     @table,
     can_edit: (_, field) => field is not "total" | "actions",
@@ -86,16 +82,16 @@ view CountGrid() {
     @cursor.cancel()
   }
 
-  // A scroll bar won't do for a sign, since many browsers hide theirs.
-  var room: F64? = none
-  live is_too_wide =
-    @room is some(room) and F64(data_table.total_width(@table.visible_columns)) > room
-
   fn measure(element: HTMLElement) {
-    ResizeObserver(entries => @room = entries.last()?.content_rect.width).observe(element)
+    ResizeObserver(entries => {
+      for resized in entries {
+        @room = resized.content_rect.width.floor().to_int() else return
+      }
+    }).observe(element)
   }
 
-  if @is_too_wide {
+  // A scroll bar won't do for a sign, since many browsers hide theirs.
+  if data_table.total_width(@columns) > @room {
     <p class="scroll-hint">
       <Icon name={icons.move_horizontal}/>"Scroll sideways for more columns"
     </p>

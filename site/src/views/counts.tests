@@ -40,7 +40,7 @@ test "a table says that it scrolls for just as long as it does" {
   }
 }
 
-test "a long heading gets a wider column, and doesn't hide the row that the keys move to" {
+test "a few styles keep their wide columns, and a long heading doesn't hide the row that the keys move to" {
   tab = open_tab("/")
   tab.resize(1280, 720)
   rows = List.filled_by(30, at => "Pit {at},1,1,1").join("\n")
@@ -49,11 +49,24 @@ test "a long heading gets a wider column, and doesn't hide the row that the keys
     "Pit,Undecorated,Red-banded,Coarse ware with sand and shell in its clay\n{rows}",
   )
   tab.click("Counts")
-  expect tab.bounding_boxes(css("thead th"))[1..4].map(box => box.width) == [108.0, 76.0, 108.0]
+  expect tab.bounding_boxes(css("thead th"))[1..4].map(box => box.width) == [108.0, 108.0, 108.0]
   tab.click(cell(1, 2))
   for _ in 0..24 { tab.press("down") }
   for _ in 0..20 { tab.press("up") }
   wait(1s)
   heading = tab.bounding_box(css("thead th:first-child"))
   expect tab.bounding_box(cell(5, 2)).y >= heading.y + heading.height - 1.0
+}
+
+test "a style's new name, saved as its field is left, moves no button from under the pointer" {
+  tab = open_tab("/")
+  tab.resize(1250, 1200)
+  tab.click("Counts")
+  wait(1s)
+  before = tab.bounding_box("Remove Kiln")
+  tab.type("Name of Zigzag", "Undifferentiated coarse ware")
+  tab.click("Remove Well")
+  expect tab.is_visible("Name of Undifferentiated coarse ware")
+    and not tab.is_visible("Remove Well")
+  expect tab.bounding_box("Remove Kiln") == before
 }
