@@ -7,7 +7,7 @@ import ./sorting
 pub var inspected: PitId? = none
 
 // In a jumble every pit fits badly, so none is judged until the sorting has done what it can.
-live verdict = if sorting.is_settled {
+pub live verdict = if sorting.is_settled {
   misfits.judge(misfits.find(bench.shelved, bench.dig.styles.size))
 } else {
   Verdict {}

@@ -49,6 +49,8 @@ pub fn Dig.shelved(self) -> List<Pit> {
   on_shelves(@pits)
 }
 
+pub fn Dig.unshelved(self) -> List<Pit> { @pits.filter(pit => not pit.is_shelved()) }
+
 pub fn Dig.climb(self) -> Int {
   claim result == fit.all_rises(@shelved(), @styles.size)
 

@@ -9,6 +9,8 @@ part proofs/fit
 // A fit is in tenths of a percent.
 pub const perfect = 1000
 
+pub fn percent(tenths: Int) -> Text { "{tenths / 10}.{tenths % 10}%" }
+
 spec fn is_spindle(shares: [Share], widest: Int) -> Bool {
   every i in 1..shares.size {
     if i <= widest { shares[i - 1] <= shares[i] } else { shares[i - 1] >= shares[i] }

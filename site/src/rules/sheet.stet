@@ -126,7 +126,7 @@ pub fn write(dig: Dig) -> Text {
   for style in dig.styles { out.write_cell(style.name) }
   out.end_row()
   for pit in dig.shelved() { write_pit(edit out, pit) }
-  others = dig.pits.filter(pit => not pit.is_shelved())
+  others = dig.unshelved()
   if not others.is_empty() { out.write_row([divider]) }
   for pit in others { write_pit(edit out, pit) }
   out.take_text()

@@ -4,8 +4,11 @@ import icons { Icon }
 import widgets/dialog
 import widgets/menus
 import ../bench
+import ../inspection
+import ../rules/sequence
 import ../rules/sheet
 import ../samples { Sample, Study, blank_study }
+import ../sorting
 import ./import_dialog { Draft, ImportDialog }
 import ./workspace { Side }
 
@@ -34,8 +37,13 @@ action open(study: Study, side: Side) {
 }
 
 // Excel needs the byte-order mark to read accents.
-fn download() {
+fn download_counts() {
   Files.download(File(["\u{feff}{sheet.write(bench.dig)}"], "{bench.study.title}.csv"))
+}
+
+fn download_sequence() {
+  text = sequence.write(bench.study.title, bench.dig, inspection.verdict, sorting.is_settled)
+  Files.download(File([text], "{bench.study.title} sequence.txt", type: "text/plain;charset=utf-8"))
 }
 
 pub view DigMenu() {
@@ -57,8 +65,11 @@ pub view DigMenu() {
     <menus.MenuItem on.click={@is_importing = true}>
       <Icon name={icons.upload}/>"Import a table…"
     </menus.MenuItem>
-    <menus.MenuItem on.click={download()}>
+    <menus.MenuItem on.click={download_counts()}>
       <Icon name={icons.download}/>"Download the counts, in order"
+    </menus.MenuItem>
+    <menus.MenuItem disabled={bench.shelved.is_empty()} on.click={download_sequence()}>
+      <Icon name={icons.list_ordered}/>"Download the sequence"
     </menus.MenuItem>
   </menus.Menu>
   if @is_importing {

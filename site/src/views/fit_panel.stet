@@ -1,13 +1,11 @@
 // The fit, and how it got there.
 import ../bench { Entry }
 import ../drawing/chart { point }
-import ../rules/fit
+import ../rules/fit { percent }
 import ../rules/leeway
 import ../sorting
 
 const entries_shown = 3
-
-fn percent(score: Int) -> Text { "{score / 10}.{score % 10}%" }
 
 fn verdict() -> Text {
   if bench.shelved.size < 3 {
