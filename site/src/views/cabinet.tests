@@ -193,12 +193,14 @@ test "a lit leeway stays with its label when Undo moves that shelf" {
   expect before.size == 2 and lit(tab) == before.reversed()
 }
 
-test "a label's tooltip hides no label or mark in its leeway" {
+test "a label has no tooltip to hide sherds, labels or marks, though Undo still has one" {
   tab = open_tab("/")
   import_table(tab, three_alike)
   wait(1s)
-  tab.hover("Look at Q")
+  if each(true, false) { tab.hover("Look at Q") } else { tab.press_in("Move Q", "tab") }
   wait(1s)
-  tip = tab.bounding_box(css("[role=tooltip]"))
-  expect not tab.bounding_boxes(css(".tag, .between")).any(box => box.overlaps(tip))
+  expect lit(tab) == ["P", "Q", "R"] and tab.count(css("[role=tooltip]")) == 0
+  tab.hover("Undo")
+  wait(1s)
+  expect tab.texts(css("[role=tooltip]")) == ["Undo"]
 }

@@ -30,8 +30,6 @@ pub view Shelf(
       <button
         class="plain tag"
         aria-label="Look at {pit.name}"
-        data-tip="Look at {pit.name}"
-        data-tip-side="right"
         on.click={inspection.look_at(pit.id)}
         on.pointerenter={on.point(true)}
         on.pointerleave={on.point(false)}
