@@ -6,7 +6,7 @@ import ./pins { Pin, has_chain, place, precedes }
 
 part proofs/leeway
 
-spec fn could_swap(a: Pit, b: Pit, style_count: Size, pins: [Pin]) -> Bool {
+pub spec fn could_swap(a: Pit, b: Pit, style_count: Size, pins: [Pin]) -> Bool {
   is_alike(a, b, style_count) and not precedes(pins, a.id, b.id) and not precedes(pins, b.id, a.id)
 }
 

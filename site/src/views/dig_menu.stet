@@ -42,6 +42,9 @@ fn download_counts() {
 }
 
 fn download_sequence() {
+  claim never uses bench.save
+  claim never uses bench.set_sorting
+
   text = sequence.write(bench.study.title, bench.dig, inspection.verdict, sorting.is_settled)
   Files.download(File([text], "{bench.study.title} sequence.txt", type: "text/plain;charset=utf-8"))
 }
