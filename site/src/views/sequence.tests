@@ -127,3 +127,62 @@ test "a shelf that's held is let go by the menu, so the file and the page agree"
   expect tab.count(css(".between")) == 1
   expect download(tab) == before and tab.count(css(".between")) == 2
 }
+
+// All but the file's heading, as she'd copy it from the screen.
+fn copied_by_hand(tab: BrowserTab) -> Text {
+  is_settled = tab.is_disabled("Sort the shelves")
+  var lines: List<Text> = ["Fit: {score(tab)}{if is_settled { "" } else { " (not settled)" }}"]
+  names = shelves(tab).reversed()
+  loose = tab.texts(css("[aria-label='Shaken loose'] .misfit strong"))
+  may_be_chance = tab.texts(css("[aria-label='May be chance'] .misfit strong"))
+  above_marks = tab.texts(css(".shelf:has(.between) .name"))
+  for at, name in names {
+    var doubts = List<Text>()
+    if loose.has(name) { doubts.push("shaken loose") }
+    if may_be_chance.has(name) { doubts.push("may be chance") }
+    if names.get(at + 1) is some(next) and above_marks.has(next) {
+      doubts.push("could swap with {next}")
+    }
+
+    lines.push("{at + 1}. {name}{if doubts.is_empty() { "" } else { " ({doubts.join("; ")})" }}")
+  }
+
+  for name in tab.texts(css(".unshelved strong")) { lines.push("Not in the order: {name}") }
+  for pin in tab.texts(css(".pins li")) { lines.push("Pinned: {pin}") }
+  lines.join(" / ")
+}
+
+// Sixty pits and twelve styles. Every seventh pit has a stray style, and some have few sherds.
+fn largest_table() -> Text {
+  var rows: List<Text> = ["Pit,A,B,C,D,E,F,G,H,I,J,K,L"]
+  for pit in 0..60 {
+    scale = if pit % 2 == 0 { 40 } else { 1 }
+    counts = List.filled_by(12, style => {
+      stray = if pit % 7 == 3 and style == (pit / 5 + 6) % 12 { 2 } else { 0 }
+      "{(max(0, 8 - (pit - 5 * style).abs()) + stray) * scale}"
+    })
+
+    rows.push("Pit {pit},{counts.join(",")}")
+  }
+
+  rows.join("\n")
+}
+
+test "with 60 pits and 12 styles, the file is what she'd copy from the screen, settled or not" {
+  set_time_limit(120s)
+  tab = open_tab("/")
+  tab.set_reduced_motion(true)
+  import_table(tab, largest_table())
+  pin_pair(tab, "Pit 50", "Pit 5")
+  pin_pair(tab, "Pit 21", "Pit 20")
+  set_aside(tab, "Pit 30")
+  tab.press_in("Move Pit 0", "space")
+  for key in ["down", "down", "down", "space"] { tab.press(key) }
+  expect download(tab) == "{heading} / {copied_by_hand(tab)}"
+  expect download(tab).contains("(not settled)")
+
+  sort_fully(tab)
+  text = download(tab)
+  expect text == "{heading} / {copied_by_hand(tab)}"
+  for doubt in ["shaken loose", "may be chance", "could swap"] { expect text.contains(doubt) }
+}
