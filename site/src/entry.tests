@@ -1,6 +1,7 @@
 import test_tabs { BrowserTab, css, open_tab, wait }
 import ./helpers {
-  cell, choose_from_digs, five_pits, import_table, pin_pair, shelves, sort_fully, type_in_cell,
+  cell, choose_from_digs, five_pits, import_table, notices, pin_pair, shelves, sort_fully,
+  type_in_cell,
 }
 
 with test_tabs
@@ -67,10 +68,6 @@ test "a new pit waits for its counts, and a removed one takes its pins along" {
   expect tab.count(css(".pins li")) == 0
   tab.click("Undo")
   expect tab.texts(css(".pins li")) == ["Well before Kiln"]
-}
-
-fn notices(tab: BrowserTab) -> List<Text> {
-  tab.texts(css("[aria-label=Notifications] [data-kind]")).map(text => text.replace(" ×", ""))
 }
 
 test "she's told when a removed pit takes pins with it, and what they implied goes too" {

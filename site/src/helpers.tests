@@ -27,6 +27,17 @@ pub fn type_in_cell(tab: BrowserTab, row: Int, column: Int, text: Str) {
   tab.press("enter")
 }
 
+// The rows under Counts, with commas between cells and slashes between rows, and no totals.
+pub fn table_of(tab: BrowserTab) -> Text {
+  width = tab.count(css("thead th"))
+  rows = tab.texts(css("tbody tr[aria-rowindex] > :not(:last-child)")).chunks(width - 1)
+  rows.map(row => row[..width - 2].join(",")).join(" / ")
+}
+
+pub fn notices(tab: BrowserTab) -> List<Text> {
+  tab.texts(css("[aria-label=Notifications] [data-kind]")).map(text => text.replace(" ×", ""))
+}
+
 pub fn choose_from_digs(tab: BrowserTab, item: Str) {
   tab.click(css("#digs"))
   tab.click(item)
