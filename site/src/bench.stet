@@ -6,7 +6,7 @@ import widgets/toasts
 import ./rules/dig {
   Dig, fits_better, has_same_finds, is_best_placed, is_put_back, is_set_aside, spares_shelves,
 }
-import ./rules/edits { Edit, keeps_order, keeps_the_rest, pins_after }
+import ./rules/edits { Edit, keeps_order, keeps_the_rest, passes_no_name, pins_after }
 import ./rules/finds { PitId }
 import ./rules/pins { Pin }
 import ./samples { Sample, Study }
@@ -149,6 +149,8 @@ pub fn enter(asked: Edit, what: Str) -> Text? {
       and keeps_order(asked, now.pits, was.pits)
       and keeps_the_rest(asked, now, was)
   }
+
+  claim before record(now, _) { last current returned was and passes_no_name(now.pits, was.pits) }
 
   before = current()
   changed = asked.applied_to(before)

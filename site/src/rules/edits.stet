@@ -1,4 +1,5 @@
 // The changes that can be made in the table of counts.
+import unicode
 import ./dig { Dig }
 import ./finds { Count, Pit, PitId, Ware, naming_problem }
 import ./pins { Pin }
@@ -62,6 +63,19 @@ spec fn keeps_other_styles(change: Edit, now: Dig, was: Dig) -> Bool {
       kept.ware == style.ware
         and (kept.name == style.name or change is :rename_style(ware, _) and ware == style.ware)
     }
+  }
+}
+
+spec fn is_called(pit: Pit, name: Str) -> Bool {
+  unicode.name_key(pit.name) == unicode.name_key(name)
+}
+
+// She knows a pit by its name. So a name that was in use is still its own pit's, if it's anyone's,
+// and can't come by another pit's pins or standing.
+pub spec fn passes_no_name(now: [Pit], was: [Pit]) -> Bool {
+  every pit in now {
+    not was.any(other => is_called(other, pit.name))
+      or was.any(same => same.id == pit.id and is_called(same, pit.name))
   }
 }
 

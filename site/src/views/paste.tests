@@ -1,5 +1,6 @@
 // Pasting into the table of counts.
-import test_tabs { BrowserTab, css, open_tab }
+import random
+import test_tabs { BrowserTab, css, open_tab, wait }
 import ../helpers {
   cell, choose_from_digs, five_pits, import_table, latest_download, notices, pin_pair, score,
   set_aside, sort_fully, table_of,
@@ -70,4 +71,94 @@ test "any other paste of a name that another pit has is refused, but new names g
   paste(tab, "South / Quarry")
   expect table_of(tab) == turned_over.replace("S,", "South,").replace("Q,", "Quarry,")
   expect pins(tab) == ["N before South"]
+}
+
+// What follows is README.md's rule, for rows of cells that begin with a name. It shares no code
+// with the page.
+
+type Rows = List<List<Text>>
+
+fn written(rows: Rows) -> Text { rows.map(row => row.join(",")).join(" / ") }
+
+fn row_called(rows: [List<Text>], name: Str) -> Int? {
+  rows.find_where(row => row[0].equals_no_case_ascii(name.trim()))
+}
+
+// Fails with a name that the paste would take from another pit, if it's refused.
+type Refused { taken: Text? }
+
+fn after_paste(rows: Rows, block: Rows, top: Int, left: Int) -> Rows {
+  pits = block.map(pasted => row_called(rows, pasted[0]))
+  is_by_name = left == 0 and every at in top..top + block.size { pits.has(some(at)) }
+  var changed = rows
+  for down, pasted in block {
+    at = if is_by_name { pits[down] else panic("every name was found") } else { top + down }
+    for across, text in pasted {
+      if left + across > 0 {
+        changed[at][left + across] = if text == "" { "0" } else { text }
+      } else if not is_by_name {
+        if pits[down] is some(owner) and owner != at { fail Refused { taken: text.trim() } }
+        changed[at][0] = text.trim()
+      }
+    }
+  }
+
+  for at, row in changed {
+    if row[0] == "" or row_called(changed, row[0]) != at { fail Refused { taken: none } }
+  }
+
+  changed
+}
+
+// Half of the blocks that have names have just those of the rows that they cover. There are so few
+// counts that one is often the same as that of the row that it lies over, or of its own pit.
+fn draw_block(edit rng: random.Rng, rows: Rows, top: Int, left: Int) -> Rows {
+  var names = rows[top..top + 1 + rng.below(rows.size - top)].map(row => row[0])
+  if rng.below(2) == 0 { rng.shuffle(edit names) }
+  for _ in 0..rng.below(2) * (1 + rng.below(2)) {
+    names[rng.below(names.size)] = ["N", "O", "M", "Q", "S", "North", "South", " "][rng.below(8)]
+  }
+
+  var block = Rows()
+  for name in names {
+    var row = List.filled_by(Size(1 + rng.below(4 - left)), _ => "{rng.below(3)}")
+    if row.size > 1 and rng.below(3) == 0 { row[1] = "" }
+    if left == 0 {
+      row[0] = [name, name.lower_ascii(), " {name.upper_ascii()} "][rng.below(3)]
+    }
+
+    block.push(row)
+  }
+
+  block
+}
+
+test "whatever block is pasted, counts go to the right pits, which keep their pins and standing" {
+  set_time_limit(240s)
+  var rng = random.new(each(1, 2))
+  var rows: Rows =
+    turned_over.split_text(" / ").list().map(row => row.split(',').list().map(it => "{it}"))
+  tab = open_with_n_before_s()
+  tab.click("Shelves")
+  set_aside(tab, "M")
+  tab.click("Counts")
+  for _ in 0..40 {
+    (top, left) = (rng.below(4), max(0, rng.below(7) - 3))
+    block = draw_block(edit rng, rows, top, left)
+    paste(tab, "{written(block)}\n", row: top + 1, column: left + 1)
+    var notice_count = 0
+    rows = after_paste(rows, block, top, left) catch refused {
+      notice_count = 1
+      if refused.taken is some(name) {
+        expect notices(tab).join("").lower_ascii().contains("called {name.lower_ascii()}.")
+      }
+
+      rows
+    }
+
+    expect table_of(tab) == written(rows) and notices(tab).size == notice_count
+    expect pins(tab) == ["{rows[4][0]} before {rows[0][0]}"]
+    expect tab.texts(css(".unshelved:has(button) strong")) == [rows[2][0]]
+    wait(6s)
+  }
 }
