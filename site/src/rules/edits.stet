@@ -66,16 +66,14 @@ spec fn keeps_other_styles(change: Edit, now: Dig, was: Dig) -> Bool {
   }
 }
 
-spec fn is_called(pit: Pit, name: Str) -> Bool {
-  unicode.name_key(pit.name) == unicode.name_key(name)
-}
+fn is_same_name(a: Str, b: Str) -> Bool { unicode.name_key(a) == unicode.name_key(b) }
 
 // She knows a pit by its name. So a name that was in use is still its own pit's, if it's anyone's,
 // and can't come by another pit's pins or standing.
 pub spec fn passes_no_name(now: [Pit], was: [Pit]) -> Bool {
   every pit in now {
-    not was.any(other => is_called(other, pit.name))
-      or was.any(same => same.id == pit.id and is_called(same, pit.name))
+    not was.any(other => is_same_name(other.name, pit.name))
+      or was.any(same => same.id == pit.id and is_same_name(same.name, pit.name))
   }
 }
 
@@ -103,8 +101,29 @@ pub fn Edit.applied_to(self, take dig: Dig) -> Dig {
 
 // Says what's wrong with the names that an edit would leave.
 pub fn problem_with(now: Dig, was: Dig) -> Text? {
+  claim if result is none { passes_no_name(now.pits, was.pits) }
+
+  if taken_name(now.pits, was.pits) is some(name) {
+    // If its owner keeps it too, that's the plainer reason.
+    return naming_problem(pit_names(now).filter(other => is_same_name(other, name)), "pit")
+      else "Another pit is called {name}. A paste goes by name only if it has just the names of the rows that it covers."
+  }
+
   naming_problem(pit_names(now), "pit", had: pit_names(was))
     else naming_problem(style_names(now), "style", had: style_names(was))
+}
+
+// A name that one pit had, and another has been given.
+fn taken_name(now: [Pit], was: [Pit]) -> Text? {
+  claim (result is none) == passes_no_name(now, was)
+
+  owners = was.map(pit => (unicode.name_key(pit.name), pit.id))
+  for pit in now {
+    name = unicode.name_key(pit.name)
+    if owners.any(owner => owner.0 == name) and not owners.has((name, pit.id)) { return pit.name }
+  }
+
+  none
 }
 
 fn pit_names(dig: Dig) -> List<Text> { dig.pits.map(pit => pit.name) }

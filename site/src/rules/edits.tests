@@ -27,3 +27,19 @@ test "the table and an import refuse every name for totals, in any capitals" (se
     expect sheet.read(sheet.write(changed)) fails sheet.Unreadable { why }
   }
 }
+
+test "a name can't pass to another pit, even one that's free once the edit is made" {
+  dig = dig_of([[9, 1], [2, 8]])
+  swap: Edit = :correct([:name(0, "PIT 1"), :name(1, each("Pit 0", "Well", "", "Total"))])
+  expect (problem_with(swap.applied_to(dig), dig) else "").starts_with(
+    "Another pit is called PIT 1."
+  )
+}
+
+test "a pit can change its own capitals, and two that were saved with one name can be told apart" {
+  dig = dig_of([[9, 1], [2, 8]])
+  expect problem_with(Edit.correct([:name(0, "PIT 0")]).applied_to(dig), dig) is none
+  twins = Edit.correct([:name(1, "pit 0")]).applied_to(dig)
+  expect problem_with(twins, dig) == "Two pits can't both be called pit 0."
+  expect problem_with(dig, twins) is none
+}

@@ -2,10 +2,12 @@
 import browser
 import icons { Icon }
 import extra/data_table
+import extra/data_table/clipboard_text
 import extra/data_table/grid
 import ../bench
 import ../entry
 import ../rules/finds { Style }
+import ../rules/pasting
 import ./count_rows { Row, field_of }
 import ./pottery { Pot }
 
@@ -90,6 +92,23 @@ view CountGrid() {
     }).observe(element)
   }
 
+  // The grid pastes by position, so it's handed the rows in the table's order.
+  fn paste_by_name(event: ClipboardEvent) {
+    block = @cursor.block else return
+    pasted = clipboard_text.read(event.clipboard_data?.get_data("text/plain") else "")
+    if @cursor.editing is not none or block.left > 0 { return }
+    covered = @rows[block.top..min(block.top + pasted.size, @rows.size)].map(row => row.name)
+    matched = pasting.match_by_name(pasted, covered) else return
+    event.prevent_default()
+    event.stop_propagation()
+    @cursor.paste(TextEvent { text: clipboard_text.write(matched) })
+  }
+
+  // These listeners hear an event before the grid does.
+  fn listen(element: HTMLElement) {
+    element.on_paste(event => paste_by_name(event), capture: true)
+  }
+
   // A scroll bar won't do for a sign, since many browsers hide theirs.
   if data_table.total_width(@columns) > @room {
     <p class="scroll-hint">
@@ -103,7 +122,10 @@ view CountGrid() {
     label="Counts of sherds"
     empty="There are no pits yet."
     style.max-height="70vh"
-    on.mount={measure(element)}
+    on.mount={
+      measure(element)
+      listen(element)
+    }
   >
     view cell(row, field) {
       if field == "actions" {

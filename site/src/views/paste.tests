@@ -73,6 +73,36 @@ test "any other paste of a name that another pit has is refused, but new names g
   expect pins(tab) == ["N before South"]
 }
 
+test "a bad count is reported under its own pit's name, and nothing is pasted" {
+  tab = open_with_n_before_s()
+  paste(tab, "N,80 / O,6x / M,30 / Q,5 / S,0")
+  expect table_of(tab) == turned_over
+  expect tab.is_visible("Nothing was changed. In O, A: This isn't in the right format.")
+}
+
+test "odd names are matched too, and stay as they were" {
+  tab = open_tab("/")
+  import_table(tab, "Pit,A\n=Fossé,1\n'=Two,2\n\"Six \"\" deep\",3\n\"Upper\nfill\",4\n007,5")
+  tab.click("Counts")
+  before = tab.stored(:local, "study") else ""
+  paste(tab, "007,50 / \"upper\nfill\",40 / \"six \"\" deep\",30 / '=two,20 / =FOSSÉ,10")
+  var expected = before
+  for count in 1..=5 {
+    expected = expected.replace("\"counts\":[{count}]", "\"counts\":[{count}0]")
+  }
+
+  expect expected != before and tab.stored(:local, "study") == expected
+}
+
+test "a name that's pasted into an open cell goes there, and not to the table" {
+  tab = open_with_n_before_s()
+  tab.double_click(cell(1, 1))
+  tab.type(css("tbody input"), "Pit ")
+  tab.paste(css("tbody input"), "s")
+  tab.press("enter")
+  expect table_of(tab) == turned_over.replace("S,", "Pit s,")
+}
+
 // What follows is README.md's rule, for rows of cells that begin with a name. It shares no code
 // with the page.
 
