@@ -19,6 +19,11 @@ fn paste(tab: BrowserTab, block: Str, row: Int = 1, column: Int = 1) {
 
 fn pins(tab: BrowserTab) -> List<Text> { tab.texts(css(".pins li")) }
 
+// The line under the table.
+fn report(tab: BrowserTab) -> Text {
+  tab.texts(css("[aria-label='Sherds in each pit'] [role=status]")).join(" / ")
+}
+
 fn sequence(tab: BrowserTab) -> Text {
   choose_from_digs(tab, "Download the sequence")
   latest_download(tab).trim().replace("\n", " / ")
@@ -35,10 +40,11 @@ fn open_with_n_before_s() -> BrowserTab {
 test "her table, pasted again in its first order, goes to the pits of its names" {
   tab = open_with_n_before_s()
   paste(tab, first_order)
-  expect table_of(tab) == turned_over
+  expect table_of(tab) == turned_over and report(tab) == "Changed 0 cells"
   expect sequence(tab).ends_with("1. N / 2. O / 3. M / 4. Q / 5. S / Pinned: N before S")
   paste(tab, "N,80 / O,60 / M,30 / Q,5 / S,0")
   expect table_of(tab) == turned_over.replace("N,90", "N,80") and pins(tab) == ["N before S"]
+  expect report(tab) == "Changed 1 cell"
 }
 
 test "a count that's corrected in her spreadsheet is all that changes, in one step of Undo" {
@@ -68,16 +74,28 @@ test "any other paste of a name that another pit has is refused, but new names g
   expect notices(tab) == [
     "Another pit is called O. A paste goes by name only if it has just the names of the rows that it covers.",
   ]
+  expect report(tab) == "Nothing was changed"
   paste(tab, "South / Quarry")
   expect table_of(tab) == turned_over.replace("S,", "South,").replace("Q,", "Quarry,")
   expect pins(tab) == ["N before South"]
+}
+
+test "the line under the table says that a refused paste changed nothing" {
+  tab = open_tab("/")
+  import_table(tab, five_pits)
+  tab.click("Counts")
+  paste(tab, "O,1,2,3")
+  expect notices(tab) == ["Two pits can't both be called O."]
+  expect table_of(tab) == first_order and report(tab) == "Nothing was changed"
+  paste(tab, "N,91,10,0")
+  expect report(tab) == "Changed 1 cell"
 }
 
 test "a bad count is reported under its own pit's name, and nothing is pasted" {
   tab = open_with_n_before_s()
   paste(tab, "N,80 / O,6x / M,30 / Q,5 / S,0")
   expect table_of(tab) == turned_over
-  expect tab.is_visible("Nothing was changed. In O, A: This isn't in the right format.")
+  expect report(tab) == "Nothing was changed. In O, A: This isn't in the right format."
 }
 
 test "odd names are matched too, and stay as they were" {
