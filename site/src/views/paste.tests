@@ -24,6 +24,18 @@ fn report(tab: BrowserTab) -> Text {
   tab.texts(css("[aria-label='Sherds in each pit'] [role=status]")).join(" / ")
 }
 
+// What that line should say, going by the cells that differ on the screen.
+fn true_report(before: Str, tab: BrowserTab) -> Text {
+  (was, now) = (before.replace(" / ", ","), table_of(tab).replace(" / ", ","))
+  (old_cells, cells) = (was.split(',').list(), now.split(',').list())
+  var count = 0
+  for at, text in cells {
+    if text != old_cells[at] { count += 1 }
+  }
+
+  "Changed {count.with_noun("cell", "cells")}"
+}
+
 fn sequence(tab: BrowserTab) -> Text {
   choose_from_digs(tab, "Download the sequence")
   latest_download(tab).trim().replace("\n", " / ")
@@ -89,6 +101,41 @@ test "the line under the table says that a refused paste changed nothing" {
   expect table_of(tab) == first_order and report(tab) == "Nothing was changed"
   paste(tab, "N,91,10,0")
   expect report(tab) == "Changed 1 cell"
+}
+
+test "whichever block Delete clears, the line counts just the cells that it changed" {
+  set_time_limit(120s)
+  tab = open_with_n_before_s()
+  for column in 1..=3 {
+    for row in [1, 4, 4] {
+      before = table_of(tab)
+      tab.click(cell(row, column))
+      for key in ["shift+down", "shift+right", "delete"] { tab.press(key) }
+      if column == 1 {
+        expect table_of(tab) == before and report(tab) == "Nothing was changed"
+      } else {
+        expect report(tab) == true_report(before, tab)
+      }
+    }
+  }
+
+  expect table_of(tab) == "S,0,0,0 / Q,0,0,0 / M,30,50,20 / O,0,0,0 / N,0,0,0"
+}
+
+test "the line still tells of cells that can't be edited, and of a block that doesn't fit" {
+  tab = open_with_n_before_s()
+  paste(tab, "S,,11,90,101")
+  expect report(tab) == "Changed 1 cell. 1 cell can't be edited."
+  paste(tab, "N,1 / O,1", row: 5)
+  expect report(tab) == "Nothing was pasted, since it doesn't fit here."
+}
+
+test "a paste that another tab's work stops isn't reported as made" {
+  (tab, other) = (open_with_n_before_s(), open_tab("/", browser: "other"))
+  import_table(other, five_pits)
+  tab.store(:local, "study", other.stored(:local, "study"), is_heard: false)
+  paste(tab, "S,1,2,3")
+  expect table_of(tab) == first_order and report(tab) == "Nothing was changed"
 }
 
 test "a bad count is reported under its own pit's name, and nothing is pasted" {
@@ -193,6 +240,7 @@ test "whatever block is pasted, counts go to the right pits, which keep their pi
   for _ in 0..40 {
     (top, left) = (rng.below(4), max(0, rng.below(7) - 3))
     block = draw_block(edit rng, rows, top, left)
+    before = table_of(tab)
     paste(tab, "{written(block)}\n", row: top + 1, column: left + 1)
     var notice_count = 0
     rows = after_paste(rows, block, top, left) catch refused {
@@ -205,6 +253,8 @@ test "whatever block is pasted, counts go to the right pits, which keep their pi
     }
 
     expect table_of(tab) == written(rows) and notices(tab).size == notice_count
+    expect report(tab)
+      == if notice_count > 0 { "Nothing was changed" } else { true_report(before, tab) }
     expect pins(tab) == ["{rows[4][0]} before {rows[0][0]}"]
     expect tab.texts(css(".unshelved:has(button) strong")) == [rows[2][0]]
     wait(6s)
