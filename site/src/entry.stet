@@ -9,7 +9,14 @@ fn enter(what: Str, change: Edit) {
   if bench.enter(change, what) is some(why) { toasts.show(why, kind: :warning) }
 }
 
-pub fn correct(cells: [Correction]) { enter("You edited the table", :correct(cells)) }
+// Returns how many of the cells have changed, or none if the edit wasn't made.
+pub fn correct(cells: [Correction]) -> Int? {
+  change = Edit.correct(cells)
+  wanted = change.applied_to(bench.dig)
+  count = cells.count(cell => Edit.correct([cell]).applied_to(bench.dig) != bench.dig)
+  enter("You edited the table", change)
+  if bench.dig == wanted { count } else { none }
+}
 
 pub fn add_pit() { enter("You added a pit", :add_pit) }
 

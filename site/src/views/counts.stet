@@ -63,6 +63,9 @@ fn columns_for(styles: [Style], room: Int) -> List<data_table.Column> {
   [name] + counts + [total, remove]
 }
 
+// These are the grid's own words.
+fn changed(count: Int) -> Text { "Changed {count.with_noun("cell", "cells")}" }
+
 view CountGrid() {
   var room = Int.max_value()
   live columns = columns_for(bench.dig.styles, @room)
@@ -71,9 +74,20 @@ view CountGrid() {
   live cursor = grid.cursor(
     @table,
     can_edit: (_, field) => field is not "total" | "actions",
-    on.edit: entry.correct(value.flat_map(edited => edited.after.corrections(edited.fields))),
+    on.edit: correct(value),
     on.open: Window.focus("remove-{value.id}"),
   )
+
+  // The grid reports what it last asked for as done, so that part of its line is put right.
+  var asked = ""
+  var done = ""
+  live report = if @cursor.news.strip_prefix(@asked) is some(rest) { @done + rest } else { @cursor.news }
+
+  fn correct(edits: [grid.Edit<Row>]) {
+    cells = edits.flat_map(edited => edited.after.corrections(edited.fields))
+    @asked = changed(cells.size)
+    @done = if entry.correct(cells) is some(count) { changed(count) } else { "Nothing was changed" }
+  }
 
   // Every dig numbers its pits alike, so a row may come to show another pit while it's being
   // edited.
@@ -143,6 +157,7 @@ view CountGrid() {
       }
     }
   </grid.Grid>
+  <p class="grid-news" role="status">{@report}</p>
 }
 
 view StyleField(style: Style) {
