@@ -118,9 +118,28 @@ view CountGrid() {
     @cursor.paste(TextEvent { text: clipboard_text.write(matched) })
   }
 
+  var was_opened_by_typing = false
+
+  fn note_opening(is_typing: Bool) {
+    if @cursor.editing is none { @was_opened_by_typing = is_typing }
+  }
+
+  // The grid leaves every arrow key to an open cell's text field.
+  fn finish_by_arrow(event: KeyEvent) {
+    is_leaving = event.key is "ArrowUp" | "ArrowDown"
+      or (event.key is "ArrowLeft" | "ArrowRight" and @was_opened_by_typing)
+    if @cursor.editing is none or not is_leaving { return }
+    event.prevent_default()
+    if not @cursor.keep() { return }
+    Window.focus(@cursor.id)
+    _ = @cursor.press(KeyEvent { ..event, in_text_field: false, target_is_self: true })
+  }
+
   // These listeners hear an event before the grid does.
   fn listen(element: HTMLElement) {
     element.on_paste(event => paste_by_name(event), capture: true)
+    element.on_keydown(event => note_opening(event.key is not "Enter" | "F2"), capture: true)
+    element.on_pointerdown(_ => note_opening(false), capture: true)
   }
 
   // A scroll bar won't do for a sign, since many browsers hide theirs.
@@ -136,6 +155,7 @@ view CountGrid() {
     label="Counts of sherds"
     empty="There are no pits yet."
     style.max-height="70vh"
+    on.keydown={finish_by_arrow(event)}
     on.mount={
       measure(element)
       listen(element)
