@@ -192,3 +192,17 @@ test "the neighbors' names fit a closer look on a phone, however long they are" 
   expect not tab.overflows_horizontally(css("dialog"))
   expect not tab.overflows_horizontally(css("dialog .data-table"))
 }
+
+test "each of two loose neighbors is blamed for a style that it spoils, either way up" {
+  tab = open_tab("/")
+  import_table(
+    tab,
+    "Pit,A,B,C,D,E\nN,300,0,0,0,0\nO,150,150,0,0,0\nP,0,300,0,0,0\nQ,0,150,150,0,0\nR,0,0,300,0,0\nS,0,0,0,300,0\nX,70,25,0,120,85\nY,0,66,20,70,144\nT,0,0,0,0,300",
+  )
+  blame: List<Text> = ["X spoils the A spindle", "Y spoils the B spindle"]
+  expect score(tab) == "90.5%" and tab.texts(css(".misfit p")) == blame
+  expect look_up(tab, "Y", ".finding")
+    .starts_with("B makes up 22% of this pit, against 8% in X and 0% in T.")
+  tab.click("Turn over")
+  expect tab.texts(css(".misfit p")) == blame.reversed()
+}
