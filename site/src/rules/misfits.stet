@@ -33,6 +33,32 @@ spec fn exact_relief(shares: [Int], start: Int, end: Int) -> Int {
   fit.exact_wobble(shares) - fit.exact_wobble(shares[..start] + shares[end..])
 }
 
+// What leaving out the pit at `at` saves in one style, with the rest of its run already out.
+spec fn harm(pits: [Pit], style: Int, start: Int, end: Int, at: Int) -> Int {
+  require 0 <= start <= at < end <= pits.size
+
+  shares = exact_column(pits, style)
+  fit.exact_wobble(shares[..start] + [shares[at]] + shares[end..])
+    - fit.exact_wobble(shares[..start] + shares[end..])
+}
+
+// It does harm to this style. It does no more to any other, and less to each that's further left.
+spec fn spoils_most(
+  style: Int,
+  pits: [Pit],
+  style_count: Size,
+  start: Int,
+  end: Int,
+  at: Int,
+) -> Bool {
+  require 0 <= start <= at < end <= pits.size
+
+  most = harm(pits, style, start, end, at)
+  0 <= style < style_count and most > 0 and every other in 0..style_count {
+    harm(pits, other, start, end, at) <= most - if other < style { 1 } else { 0 }
+  }
+}
+
 // Whether this pit, or these neighbors, would save more than the tolerance each.
 spec fn fits_badly(pits: [Pit], style_count: Size, start: Int, length: Int) -> Bool {
   0 <= start
@@ -51,7 +77,8 @@ spec fn others(pits: [Pit], loose: [Misfit]) -> [Pit] {
   pits.filter(pit => not loose.any(misfit => misfit.id == pit.id))
 }
 
-// It's one of a run of these pits that fits badly, and has that run's saving and its own margin.
+// It's one of a run of these pits that fits badly, and has that run's saving, its own margin and
+// the style that it spoils most.
 spec fn is_found_among(misfit: Misfit, pits: [Pit], style_count: Size) -> Bool {
   opaque
 
@@ -59,7 +86,10 @@ spec fn is_found_among(misfit: Misfit, pits: [Pit], style_count: Size) -> Bool {
     fits_badly(pits, style_count, start, misfit.shared_by)
       and misfit.saved == saving(pits, style_count, start, start + misfit.shared_by)
       and any at in start..start + misfit.shared_by {
-        misfit.id == pits[at].id and pits[at].is_shelved() and misfit.margin == margin(pits[at])
+        misfit.id == pits[at].id
+          and pits[at].is_shelved()
+          and misfit.margin == margin(pits[at])
+          and spoils_most(misfit.style, pits, style_count, start, start + misfit.shared_by, at)
       }
   }
 }
@@ -131,6 +161,7 @@ spec fn are_to_blame(loose: [Misfit], pits: [Pit], style_count: Size) -> Bool {
         and misfit.shared_by == loose.size
         and pits[start + at].is_shelved()
         and misfit.margin == margin(pits[start + at])
+        and spoils_most(misfit.style, pits, style_count, start, start + loose.size, start + at)
     }
   }
 }

@@ -89,6 +89,18 @@ fn needless_climbing(pits: [Pit], style: Int) -> Int {
 
 data Trial { left_out: List<Pit>, saved: List<Int> }
 
+// The pits are those that are left once its partner and the worse misfits are out.
+fn slow_blame(misfit: Pit, pits: [Pit], style_count: Size) -> Int {
+  rest = pits.filter(pit => pit != misfit)
+  var blamed: Int? = none, most = 0
+  for style in 0..style_count {
+    fall = needless_climbing(pits, style) - needless_climbing(rest, style)
+    if fall > most { (blamed, most) = (some(style), fall) }
+  }
+
+  blamed else panic("a misfit spoils some style")
+}
+
 fn slow_misfits(pits: [Pit], style_count: Size) -> List<Misfit> {
   var trials = List<Trial>()
   for start in 0..pits.size {
@@ -107,14 +119,12 @@ fn slow_misfits(pits: [Pit], style_count: Size) -> List<Misfit> {
   // In a tie a pair goes before a single pit, and a higher one before a lower.
   worst =
     trials.min_by(it => (-2 * it.saved.sum() / it.left_out.size, -it.left_out.size)) else return []
-  style =
-    worst.saved.find_where(saved => saved == worst.saved.max()) else panic("it saved something")
   worst.left_out.map(pit => Misfit {
     id: pit.id,
     saved: worst.saved.sum(),
     shared_by: worst.left_out.size,
     margin: slow_margin(pit),
-    style,
+    style: slow_blame(pit, pits.filter(it => it == pit or not worst.left_out.has(it)), style_count),
   }) + slow_misfits(pits.filter(pit => not worst.left_out.has(pit)), style_count)
 }
 
