@@ -150,7 +150,9 @@ pub fn enter(asked: Edit, what: Str) -> Text? {
       and keeps_the_rest(asked, now, was)
   }
 
-  claim before record(now, _) { last current returned was and passes_no_name(now.pits, was.pits) }
+  claim before record(now, _) {
+    last current returned was and passes_no_name(now.pits, was.pits)
+  }
 
   before = current()
   changed = asked.applied_to(before)

@@ -81,7 +81,11 @@ view CountGrid() {
   // The grid reports what it last asked for as done, so that part of its line is put right.
   var asked = ""
   var done = ""
-  live report = if @cursor.news.strip_prefix(@asked) is some(rest) { @done + rest } else { @cursor.news }
+  live report = if @cursor.news.strip_prefix(@asked) is some(rest) {
+    @done + rest
+  } else {
+    @cursor.news
+  }
 
   fn correct(edits: [grid.Edit<Row>]) {
     cells = edits.flat_map(edited => edited.after.corrections(edited.fields))
