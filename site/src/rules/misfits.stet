@@ -14,7 +14,7 @@ pub data Misfit {
   saved: Int,
   shared_by: Int,
   margin: Int,
-  // This is the one that the pit spoils most.
+  // This is the one that the pit spoils most, with its partner left out.
   style: Int,
 }
 
@@ -166,43 +166,76 @@ spec fn are_to_blame(loose: [Misfit], pits: [Pit], style_count: Size) -> Bool {
   }
 }
 
-// The pit whose removal would take away the most wobble, if that's over the tolerance. Two bad pits
-// can hide each other, so neighbors are tried in pairs too, and share the blame.
+// The worst misfit, or the two neighbors that share the blame.
 fn worst_of(pits: [Pit], style_count: Size) -> List<Misfit>? {
   require pits.all(pit => pit.is_shelved())
   claim (result is none) == is_snug(pits, style_count)
   claim if result is some(loose) { are_to_blame(loose, pits, style_count) }
 
+  Run { start, length, saved } = try worst_run(pits, style_count)
+  proof does_harm(pits, style_count, start, length, start)
+  proof does_harm(pits, style_count, start, length, start + length - 1)
+  List.filled_by(length, at => Misfit {
+    id: pits[start + at].id,
+    saved,
+    shared_by: length,
+    margin: margin(pits[start + at]),
+    style: most_spoiled(pits, style_count, start, start + length, start + at),
+  })
+}
+
+data Run { start: Size, length: Size, saved: Int }
+
+// The pit whose removal would take away the most wobble, if that's over the tolerance. Two bad pits
+// can hide each other, so neighbors are tried in pairs too.
+fn worst_run(pits: [Pit], style_count: Size) -> Run? {
+  claim (result is none) == is_snug(pits, style_count)
+  claim if result is some(run) {
+    fits_badly(pits, style_count, run.start, run.length)
+      and run.saved == saving(pits, style_count, run.start, run.start + run.length)
+  }
+
+  // Neither of two neighbors saves over half of that alone, so each does harm without the other.
+  claim if result is some(run) {
+    every at in 0..pits.size {
+      saving(pits, style_count, at, at + 1) * run.length <= run.saved
+    }
+  }
+
   columns = List.filled_by(style_count, style => column(pits, style))
-  var worst: List<Misfit>? = none, most = 2 * tolerance
+  var worst: Run? = none, most = 2 * tolerance
   for length in reverse 1..3 {
     invariant is_sound(worst, most, pits, style_count)
-    invariant worst is not none or is_snug_so_far(pits, style_count, length - 1, 0)
+    invariant is_most_so_far(most, pits, style_count, length - 1, 0)
 
     for start in 0..pits.size - length + 1 {
-      invariant worst is not none or is_snug_so_far(pits, style_count, length, start)
+      invariant is_most_so_far(most, pits, style_count, length, start)
 
-      strains = columns.map(shares => relief(shares, start, start + length))
-      saved = strains.sum()
+      saved = columns.map(shares => relief(shares, start, start + length)).sum()
       prove saved == saving(pits, style_count, start, start + length)
 
       // Halving what a pair saves would round it down, so a single pit's is doubled instead.
       weight = if length == 1 { 2 * saved } else { saved }
-      if weight <= most { continue }
-      style = try strains.find(try strains.max())
-      worst = pits[start..start + length].map(pit => Misfit {
-        id: pit.id,
-        saved,
-        shared_by: length,
-        margin: margin(pit),
-        style,
-      })
-
-      most = weight
+      if weight > most { (worst, most) = (some(Run { start, length, saved }), weight) }
     }
   }
 
   worst
+}
+
+// The style whose wobble falls most without the pit at `at`, once the rest of its run is out.
+fn most_spoiled(pits: [Pit], style_count: Size, start: Int, end: Int, at: Int) -> Int {
+  require 0 <= start <= at < end <= pits.size
+  claim if any style in 0..style_count { harm(pits, style, start, end, at) > 0 } {
+    spoils_most(result, pits, style_count, start, end, at)
+  }
+
+  harms = List.filled_by(style_count, style => {
+    shares = column(pits, style)
+    relief(shares[..start] + [shares[at]] + shares[end..], start, start + 1)
+  })
+
+  harms.find(harms.max() else 0) else panic("a misfit has some style")
 }
 
 // How much less a column would wobble without the shares from `start` up to `end`.
