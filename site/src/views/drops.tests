@@ -1,6 +1,6 @@
 // What a screen reader is told of a shelf that's dropped.
-import test_tabs { BrowserTab, css, open_tab }
-import ../helpers { five_pits, import_table, notices, pin_pair, shelves }
+import test_tabs { BrowserTab, css, open_tab, wait }
+import ../helpers { five_pits, import_table, notices, pin_pair, set_aside, shelves }
 
 with test_tabs
 
@@ -28,4 +28,48 @@ test "a drop that a pin refuses is announced where the pit has stayed" {
   expect notices(tab) == ["S is pinned before N, so it has to stay below it."]
   for key in ["space", "down", "space"] { tab.press(key) }
   expect shelves(tab) == ["O", "N", "M", "Q", "S"] and announced(tab) == dropped("N", 2)
+}
+
+test "wherever any pit is dropped, by the keys or the pointer, it's announced where it now is" {
+  set_time_limit(240s)
+  is_by_keys = each(true, false)
+  tab = open_tab("/")
+  tab.set_reduced_motion(true)
+  import_table(tab, five_pits)
+  pin_pair(tab, "Q", "O")
+  pin_pair(tab, "S", "Q")
+  first = shelves(tab)
+  var refusals = 0
+  for from, name in first {
+    for to, other in first {
+      if to == from { continue }
+      if is_by_keys {
+        move_by_keys(tab, name, to - from)
+      } else {
+        tab.drag("Move {name}", "Move {other}")
+      }
+
+      place = shelves(tab).find(name) else panic("it's still on a shelf")
+      expect announced(tab) == dropped(name, place + 1) and tab.count(css(".lifted")) == 0
+      if shelves(tab) == first { refusals += 1 } else { tab.click("Undo") }
+      wait(6s)
+    }
+  }
+
+  expect refusals == 9
+}
+
+test "a drop that another tab's work stops isn't announced as made" {
+  set_time_limit(120s)
+  (tab, other) = (open_tab("/"), open_tab("/", browser: "other"))
+  for it in [tab, other] { import_table(it, five_pits) }
+
+  // Nothing is announced if the shelves no longer hold the same pits.
+  gone: Text? = each(none, "O", "S")
+  if gone is some(name) { set_aside(other, name) } else { other.click("Turn over") }
+  tab.store(:local, "study", other.stored(:local, "study"), is_heard: false)
+  move_by_keys(tab, "O", 1)
+  expect shelves(tab) == shelves(other)
+  expect notices(tab) == ["Another tab had changed the dig. Here it is now, so please try again."]
+  expect announced(tab) == if gone is none { dropped("O", 4) } else { "" }
 }
