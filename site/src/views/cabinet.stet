@@ -11,15 +11,31 @@ import ./pottery { Pot, clay }
 import ./shelf { Shelf }
 import ./swap_mark { SwapMark }
 
+const list_label = "Pits, from the top shelf down"
+
 pub view Cabinet() {
   var width = 700.0
   live layout = Chart(bench.shelved, bench.dig.styles.size, @width)
-  live board = sortable.board(
-    [bench.shelved],
-    pit => pit.id,
-    pit => pit.name,
-    on.move: sorting.move_by_hand(value),
-  )
+  live board = sortable.board([bench.shelved], pit => pit.id, pit => pit.name, on.move: drop(value))
+
+  // The list announces every drop as made. So its words are passed on to a screen reader from here,
+  // unless they tell of a drop that wasn't.
+  var announcement = ""
+  var refusal: Text? = none
+
+  fn relay_announcements(element: HTMLElement) {
+    news = element.query_selector(".sortable-news") else panic("the list has a live region")
+    MutationObserver(_ => {
+      @announcement = news.text_content
+      if @is_dragging { @refusal = none }
+    }).observe(news, character_data: true, child_list: true, subtree: true)
+  }
+
+  fn drop(move: sortable.Move<PitId>) {
+    (name, wanted) = (bench.dig.name_of(move.id), after_move(bench.shelved, move))
+    sorting.move_by_hand(move)
+    @refusal = if bench.shelved == wanted { none } else { not_moved(name) }
+  }
 
   // These follow a drag, so the spindles and marks show what a drop would do.
   live shown = after_move(bench.shelved, @board.planned)
@@ -65,9 +81,9 @@ pub view Cabinet() {
       </div>
       <div class="styles" on.mount={measure(element)}><Headings layout={@layout}/></div>
     </div>
-    <div class="shelves">
+    <div class="shelves" on.mount={relay_announcements(element)}>
       <Spindles pits={@shown} layout={@layout}/>
-      <sortable.Column board={@board} index={0} label="Pits, from the top shelf down">
+      <sortable.Column board={@board} index={0} label={list_label}>
         view row(pit) {
           place = @shown.find_where(other => other.id == pit.id) else return
           swaps_with = if @marks.get(place) == true { @shown.get(place + 1) } else { none }
@@ -83,6 +99,7 @@ pub view Cabinet() {
           />
         }
       </sortable.Column>
+      <p class="sr-only" aria-live="assertive" aria-atomic="true">{@refusal else @announcement}</p>
       <Threads order={@shown.map(pit => pit.id)}/>
     </div>
     <div class="rail">
@@ -97,6 +114,12 @@ pub view Cabinet() {
 fn after_move(take pits: List<Pit>, planned: sortable.Move<PitId>?) -> List<Pit> {
   if planned is some(move) { move.apply(edit pits, pit => pit.id) }
   pits
+}
+
+// The bench may have followed another tab, which has moved the pit or taken it off the shelves.
+fn not_moved(name: Str) -> Text {
+  at = bench.shelved.find_where(pit => pit.name == name) else return "{name} wasn't moved."
+  "{name} wasn't moved, and is {at + 1} of {bench.shelved.size} in {list_label}."
 }
 
 fn pits_in_leeway(id: PitId?) -> List<PitId> {

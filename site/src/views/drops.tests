@@ -10,6 +10,10 @@ fn dropped(name: Str, place: Int) -> Text {
   "Dropped {name}, {place} of 5 in Pits, from the top shelf down."
 }
 
+fn not_moved(name: Str, place: Int, count: Int = 5) -> Text {
+  "{name} wasn't moved, and is {place} of {count} in Pits, from the top shelf down."
+}
+
 fn move_by_keys(tab: BrowserTab, name: Str, down: Int) {
   tab.press_in("Move {name}", "space")
   for _ in 0..down.abs() {
@@ -24,7 +28,7 @@ test "a drop that a pin refuses is announced where the pit has stayed" {
   import_table(tab, five_pits)
   pin_pair(tab, "S", "N")
   move_by_keys(tab, "N", 4)
-  expect shelves(tab) == ["N", "O", "M", "Q", "S"] and announced(tab) == dropped("N", 1)
+  expect shelves(tab) == ["N", "O", "M", "Q", "S"] and announced(tab) == not_moved("N", 1)
   expect notices(tab) == ["S is pinned before N, so it has to stay below it."]
   for key in ["space", "down", "space"] { tab.press(key) }
   expect shelves(tab) == ["O", "N", "M", "Q", "S"] and announced(tab) == dropped("N", 2)
@@ -50,8 +54,15 @@ test "wherever any pit is dropped, by the keys or the pointer, it's announced wh
       }
 
       place = shelves(tab).find(name) else panic("it's still on a shelf")
-      expect announced(tab) == dropped(name, place + 1) and tab.count(css(".lifted")) == 0
-      if shelves(tab) == first { refusals += 1 } else { tab.click("Undo") }
+      if shelves(tab) == first {
+        expect announced(tab) == not_moved(name, place + 1)
+        refusals += 1
+      } else {
+        expect announced(tab) == dropped(name, place + 1)
+        tab.click("Undo")
+      }
+
+      expect tab.count(css(".lifted")) == 0
       wait(6s)
     }
   }
@@ -63,13 +74,32 @@ test "a drop that another tab's work stops isn't announced as made" {
   set_time_limit(120s)
   (tab, other) = (open_tab("/"), open_tab("/", browser: "other"))
   for it in [tab, other] { import_table(it, five_pits) }
-
-  // Nothing is announced if the shelves no longer hold the same pits.
   gone: Text? = each(none, "O", "S")
   if gone is some(name) { set_aside(other, name) } else { other.click("Turn over") }
   tab.store(:local, "study", other.stored(:local, "study"), is_heard: false)
   move_by_keys(tab, "O", 1)
   expect shelves(tab) == shelves(other)
   expect notices(tab) == ["Another tab had changed the dig. Here it is now, so please try again."]
-  expect announced(tab) == if gone is none { dropped("O", 4) } else { "" }
+  expect announced(tab) == match gone {
+    none => not_moved("O", 4)
+    some("O") => "O wasn't moved."
+    else => not_moved("O", 2, count: 4)
+  }
+}
+
+test "lifting, moving, canceling and dropping in place are announced, after a refusal too" {
+  tab = open_tab("/")
+  import_table(tab, five_pits)
+  pin_pair(tab, "S", "N")
+  move_by_keys(tab, "N", 4)
+  list = "in Pits, from the top shelf down."
+  tab.press("space")
+  expect announced(tab)
+    == "Picked up N, 1 of 5 {list} The arrow keys move it, Space drops it, and Escape cancels."
+  tab.press("down")
+  expect announced(tab) == "N is 2 of 5 {list}"
+  tab.press("escape")
+  expect announced(tab) == "Canceled. N is back at 1 of 5 {list}"
+  move_by_keys(tab, "O", 0)
+  expect announced(tab) == dropped("O", 2)
 }
