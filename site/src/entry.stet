@@ -13,7 +13,7 @@ fn enter(what: Str, change: Edit) {
 pub fn correct(cells: [Correction]) -> Int? {
   change = Edit.correct(cells)
   wanted = change.applied_to(bench.dig)
-  count = cells.count(cell => Edit.correct([cell]).applied_to(bench.dig) != bench.dig)
+  count = edits.changed_cells(wanted.pits, bench.dig.pits)
   enter("You edited the table", change)
   if bench.dig == wanted { count } else { none }
 }

@@ -126,6 +126,19 @@ fn taken_name(now: [Pit], was: [Pit]) -> Text? {
   none
 }
 
+// How many names and counts differ, between tables of the same pits and styles.
+pub fn changed_cells(now: [Pit], was: [Pit]) -> Int {
+  var changed = 0
+  for row, pit in now {
+    if pit.name != was[row].name { changed += 1 }
+    for column, count in pit.counts {
+      if count != was[row].counts[column] { changed += 1 }
+    }
+  }
+
+  changed
+}
+
 fn pit_names(dig: Dig) -> List<Text> { dig.pits.map(pit => pit.name) }
 
 fn style_names(dig: Dig) -> List<Text> { dig.styles.map(style => style.name) }

@@ -168,6 +168,21 @@ test "a name that's pasted into an open cell goes there, and not to the table" {
   expect table_of(tab) == turned_over.replace("S,", "Pit s,")
 }
 
+test "the largest table, pasted again upside down, has every count go to its own pit" {
+  set_time_limit(120s)
+  tab = open_tab("/")
+  rows =
+    List.filled_by(60, pit => "Pit {pit},{List.filled_by(12, at => "{pit * 12 + at}").join(",")}")
+  import_table(tab, "Pit,A,B,C,D,E,F,G,H,I,J,K,L\n{rows.join("\n")}")
+  pin_pair(tab, "Pit 59", "Pit 0")
+  tab.click("Counts")
+  corrected = rows.map(row => row.replace(",", ",100"))
+  paste(tab, corrected.reversed().join(" / "))
+  expect report(tab) == "Changed 720 cells" and pins(tab) == ["Pit 59 before Pit 0"]
+  choose_from_digs(tab, "Download the counts, in order")
+  expect latest_download(tab).ends_with("L\r\n{corrected.join("\r\n")}\r\n")
+}
+
 // What follows is README.md's rule, for rows of cells that begin with a name. It shares no code
 // with the page.
 
