@@ -206,6 +206,8 @@ fn worst_run(pits: [Pit], style_count: Size) -> Run? {
   var worst: Run? = none, most = 2 * tolerance
   for length in reverse 1..3 {
     invariant is_sound(worst, most, pits, style_count)
+
+    // Every run of this length has now been weighed.
     invariant is_most_so_far(most, pits, style_count, length - 1, 0)
 
     for start in 0..pits.size - length + 1 {
