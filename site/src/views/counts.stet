@@ -66,6 +66,12 @@ fn columns_for(styles: [Style], room: Int) -> List<data_table.Column> {
 // These are the grid's own words.
 fn changed(count: Int) -> Text { "Changed {count.with_noun("cell", "cells")}" }
 
+// A press on a button in the grid makes the grid take the focus back. Left to itself, it would
+// scroll into view as it did so, and move the button from under the pointer.
+fn focus_in_place(grid_id: Str) {
+  if document.get_element_by_id(grid_id) is some(element) { element.focus(prevent_scroll: true) }
+}
+
 view CountGrid() {
   var room = Int.max_value()
   live columns = columns_for(bench.dig.styles, @room)
@@ -172,6 +178,10 @@ view CountGrid() {
           class="ghost icon small"
           tabindex="-1"
           aria-label="Remove {row.name}"
+          on.mousedown={
+            event.prevent_default()
+            focus_in_place(@cursor.id)
+          }
           on.click={entry.remove_pit(row.id)}
         >
           <Icon name={icons.trash_2}/>

@@ -70,3 +70,13 @@ test "a style's new name, saved as its field is left, moves no button from under
     and not tab.is_visible("Remove Well")
   expect tab.bounding_box("Remove Kiln") == before
 }
+
+test "a pit is removed at the first click, though the table runs past the window" {
+  tab = open_tab("/")
+  tab.resize(1280, 600)
+  tab.click("Counts")
+  wait(1s)
+  if each(false, true) { tab.click(cell(1, 2)) }
+  tab.click("Remove Old Ford")
+  expect tab.texts(cell(2, 1)) == ["Threshold"] and tab.is_focused(css("[role=grid]"))
+}
