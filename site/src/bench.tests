@@ -2,7 +2,7 @@
 // model here knows pits by name, and shares no code with the page.
 import random
 import test_tabs { BrowserTab, css, open_tab, wait }
-import ./helpers { choose_from_digs, pin_pair, score, shelves }
+import ./helpers { choose_from_digs, move_by_keys, pin_pair, pins_of, score, shelves }
 
 with test_tabs
 
@@ -63,7 +63,7 @@ fn Model.expect_shown(self, tab: BrowserTab) {
     expect not @order[at..].any(lower => @precedes(name, lower))
   }
 
-  expect tab.texts(css(".pins li")) == @clues.map(((earlier, later)) => "{earlier} before {later}")
+  expect pins_of(tab) == @clues.map(((earlier, later)) => "{earlier} before {later}")
   expect tab.texts(css(".end-label"))
     == if @is_dated() { ["Younger", "Older"] } else { ["Undated end", "Undated end"] }
   (peaks, climbs) = @peaks_and_climbs()
@@ -98,8 +98,7 @@ fn Model.take_step(edit self, tab: BrowserTab, step: Step, name: Str, other: Str
       @order.reverse()
     }
     :lower => if @order.find(name) is some(at) and at + 1 < @order.size {
-      tab.press_in("Move {name}", "space")
-      for key in ["down", "space"] { tab.press(key) }
+      move_by_keys(tab, name, 1)
       if not @precedes(@order[at + 1], name) { @order.swap(at, at + 1) }
     }
     :pin => {
@@ -114,8 +113,7 @@ fn Model.take_step(edit self, tab: BrowserTab, step: Step, name: Str, other: Str
       tab.click("Unpin {earlier} before {later}")
     }
     :set_aside => if @order.has(name) and @order.size > 2 {
-      tab.click("Look at {name}")
-      tab.click("Set it aside")
+      helpers.set_aside(tab, name)
       @order.retain(it => it != name)
     }
     :put_back => if not @order.has(name) {

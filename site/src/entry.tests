@@ -1,7 +1,7 @@
 import test_tabs { BrowserTab, css, open_tab, wait }
 import ./helpers {
-  cell, choose_from_digs, five_pits, import_table, notices, pin_pair, shelves, sort_fully,
-  type_in_cell,
+  cell, choose_from_digs, import_table, miss_change, notices, open_five_pits, other_tab_notice,
+  pin_pair, pins_of, set_aside, shelves, sort_fully, type_in_cell,
 }
 
 with test_tabs
@@ -65,20 +65,19 @@ test "a new pit waits for its counts, and a removed one takes its pins along" {
   tab.click("Add a pit")
   expect tab.texts(css(".unshelved")) == ["Pit 14 has no sherds counted yet"]
   tab.click("Remove Kiln")
-  expect tab.count(css(".pins li")) == 0
+  expect pins_of(tab).is_empty()
   tab.click("Undo")
-  expect tab.texts(css(".pins li")) == ["Well before Kiln"]
+  expect pins_of(tab) == ["Well before Kiln"]
 }
 
 test "she's told when a removed pit takes pins with it, and what they implied goes too" {
-  tab = open_tab("/")
-  import_table(tab, five_pits)
+  tab = open_five_pits()
   pin_pair(tab, "S", "M")
   pin_pair(tab, "M", "N")
   tab.click("Counts")
   tab.click("Remove M")
   expect notices(tab) == ["You removed M, and 2 pins went with it."]
-  expect tab.count(css(".pins li")) == 0
+  expect pins_of(tab).is_empty()
   wait(10s)
   tab.click("Remove O")
   expect notices(tab).is_empty()
@@ -89,17 +88,16 @@ test "she's told when a removed pit takes pins with it, and what they implied go
 
 test "whichever pit is removed, a notice counts just the pins that have left the list" {
   set_time_limit(120s)
-  tab = open_tab("/")
-  import_table(tab, five_pits)
+  tab = open_five_pits()
   for (earlier, later) in [("S", "M"), ("Q", "M"), ("M", "N"), ("S", "Q")] {
     pin_pair(tab, earlier, later)
   }
 
-  helpers.set_aside(tab, "Q")
+  set_aside(tab, "Q")
   tab.click("Counts")
   for name in ["N", "O", "M", "Q", "S"] {
     tab.click("Remove {name}")
-    expect notices(tab) == match 4 - tab.count(css(".pins li")) {
+    expect notices(tab) == match 4 - pins_of(tab).size {
       0 => []
       1 => ["You removed {name}, and 1 pin went with it."]
       gone => ["You removed {name}, and {gone} pins went with it."]
@@ -115,9 +113,9 @@ test "no pins are said to have gone if another tab's work stops the removal" {
   import_table(other, "Pit,A\nNorth,1")
   pin_pair(tab, "Well", "Orchard")
   tab.click("Counts")
-  tab.store(:local, "study", other.stored(:local, "study"), is_heard: false)
+  miss_change(tab, other)
   tab.click("Remove Well")
-  expect notices(tab) == ["Another tab had changed the dig. Here it is now, so please try again."]
+  expect notices(tab) == [other_tab_notice]
 }
 
 test "a pit can be removed by the keys" {
@@ -167,8 +165,7 @@ test "after a sort and with a style removed, a count goes to its own pit and sty
   tab = open_tab("/")
   import_table(tab, "Pit,Plain,Painted,Glazed\nNorth,9,1,1\nSouth,2,1,8\nMidden,5,1,5")
   sort_fully(tab)
-  tab.click("Look at South")
-  tab.click("Set it aside")
+  set_aside(tab, "South")
   tab.click("Counts")
   tab.click("Remove the style Painted")
   type_in_cell(tab, 1, 3, "70")
@@ -220,7 +217,7 @@ fn Meanwhile.happen_in(self, tab: BrowserTab) {
     }
     :fewer_styles => tab.click("Remove the style Glazed")
     :new_pit => tab.click("Add a pit")
-    :set_aside => for button in ["Look at North", "Set it aside"] { tab.click(button) }
+    :set_aside => set_aside(tab, "North")
     :put_back => tab.click("Put back North")
     :turn_over => tab.click("Turn over")
   }

@@ -1,6 +1,7 @@
 import test_tabs { BrowserTab, css, open_tab, wait }
 import ./helpers {
-  expect_margin, five_pits, import_table, look_up, pin_pair, score, shelves, sort_fully, the_eight,
+  expect_margin, import_table, look_up, open_five_pits, pin_pair, score, shelves, sort_fully,
+  the_eight,
 }
 
 with test_tabs
@@ -28,8 +29,7 @@ test "a pit that's set aside leaves the fit, and can be put back" {
   tab = open_tab("/")
   sort_fully(tab)
   before = shelves(tab)
-  tab.click("Look at Badger Sett")
-  tab.click("Set it aside")
+  helpers.set_aside(tab, "Badger Sett")
   expect shelves(tab) == before.filter(name => name != "Badger Sett") and score(tab) == "100.0%"
   expect tab.is_visible("No single pit, or pair of neighbors, fits badly enough to shake loose.")
   tab.click("Put back Badger Sett")
@@ -49,8 +49,7 @@ test "when alike misfits hide each other, the page says only what it has checked
 }
 
 test "a pit goes back where it fits best, though the shelves have moved, in one step of Undo" {
-  tab = open_tab("/")
-  import_table(tab, five_pits)
+  tab = open_five_pits()
   helpers.set_aside(tab, "M")
   tab.click("Turn over")
   tab.click("Put back M")
@@ -60,8 +59,7 @@ test "a pit goes back where it fits best, though the shelves have moved, in one 
 }
 
 test "a pit goes back only where the pins allow" {
-  tab = open_tab("/")
-  import_table(tab, five_pits)
+  tab = open_five_pits()
   pin_pair(tab, "S", "N")
   helpers.set_aside(tab, "M")
   pin_pair(tab, "M", "S")
@@ -103,8 +101,7 @@ test "a closer look pauses the sorting, and the top pit has nothing above it" {
 test "a closer look ends if another tab takes the pit off the shelves" {
   (first, second) = (open_tab("/"), open_tab("/"))
   first.click("Look at Kiln")
-  second.click("Look at Kiln")
-  second.click("Set it aside")
+  helpers.set_aside(second, "Kiln")
   wait(1s)
   expect first.count(css("dialog")) == 0
 }
@@ -173,8 +170,7 @@ test "a pit that may be chance is listed only while the shelves are settled, and
   expect_judged(tab, [], [])
   tab.click("Undo")
   expect tab.texts(css(".misfit p")) == ["X has too few sherds to judge"]
-  tab.click("Look at why X may be chance")
-  tab.click("Set it aside")
+  helpers.set_aside(tab, "why X may be chance")
   expect_judged(tab, [], [])
   expect score(tab) == "100.0%" and tab.is_visible("Put back X")
 

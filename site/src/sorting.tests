@@ -1,6 +1,6 @@
 // The fits here were worked out separately, from the sample's counts.
 import test_tabs { css, open_tab, wait }
-import ./helpers { import_table, score, shelves, sort_fully }
+import ./helpers { import_table, move_by_keys, score, shelves, sort_fully }
 
 with test_tabs
 
@@ -64,9 +64,7 @@ test "a pit can be moved by the pointer or by the keys" {
   tab.drag("Move Kiln", "Move Threshold")
   expect shelves(tab)[..3] == ["Old Ford", "Threshold", "Kiln"]
   wait(1s)
-  tab.press_in("Move Old Ford", "space")
-  tab.press("down")
-  tab.press("space")
+  move_by_keys(tab, "Old Ford", 1)
   expect shelves(tab)[..3] == ["Threshold", "Old Ford", "Kiln"]
 }
 

@@ -1,5 +1,5 @@
 import random
-import ./helpers { dig_of, shelf_ids }
+import ./helpers { dig_of, shelf_ids, slow_precedes }
 
 // The right order is 0, 2, 1, or its reverse.
 fn three_pits() -> Dig { dig_of([[9, 1], [2, 8], [5, 5]]) }
@@ -71,13 +71,9 @@ test "a pinned pit that's off the shelves doesn't stop a new pin from turning th
 
 // The rule for a new pin, worked out the slow way from the shelves alone.
 
-fn is_before(clues: [Pin], a: PitId, b: PitId) -> Bool {
-  clues.any(clue => clue.earlier == a and (clue.later == b or is_before(clues, clue.later, b)))
-}
-
 // Each shelf in turn goes to the highest pit that needn't lie under any that's left.
 fn sunk(shelves: [PitId], clues: [Pin]) -> List<PitId> {
-  top = shelves.first_where(a => not shelves.any(b => is_before(clues, a, b))) else return []
+  top = shelves.first_where(a => not shelves.any(b => slow_precedes(clues, a, b))) else return []
   [top] + sunk(shelves.filter(id => id != top), clues)
 }
 

@@ -1,5 +1,6 @@
 import ./dig { Dig }
 import ./finds { Count, Pit, PitId, Style, Ware }
+import ./pins { Pin }
 import ./search
 
 // Each pit's id is its place among the rows.
@@ -30,4 +31,9 @@ pub fn slow_margin(pit: Pit) -> Int {
   }
 
   hundredths
+}
+
+// Whether a chain of pins puts `a` before `b`.
+pub fn slow_precedes(pins: [Pin], a: PitId, b: PitId) -> Bool {
+  pins.any(pin => pin.earlier == a and (pin.later == b or slow_precedes(pins, pin.later, b)))
 }

@@ -1,6 +1,6 @@
 import random
 import ./finds { Count }
-import ./helpers { dig_of, shelf_ids, slow_margin }
+import ./helpers { dig_of, shelf_ids, slow_margin, slow_precedes }
 
 fn marks_of(dig: Dig) -> List<Bool> { marks(dig.shelved(), dig.styles.size, dig.pins) }
 
@@ -17,10 +17,6 @@ test "a chain of pins parts two alike pits, but a pin that they merely share doe
 }
 
 // What follows is README.md's rule, worked out the slow way. It shares no code with the page.
-
-fn slow_precedes(pins: [Pin], a: PitId, b: PitId) -> Bool {
-  pins.any(pin => pin.earlier == a and (pin.later == b or slow_precedes(pins, pin.later, b)))
-}
 
 fn slow_shares(pit: Pit) -> List<Int> {
   pit.counts.map(count => Int(count) * 10_000 / pit.counts.sum(it => Int(it)))

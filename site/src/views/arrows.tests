@@ -1,14 +1,13 @@
 // The arrow keys, in an open cell of the table of counts.
-import test_tabs { BrowserTab, css, open_tab }
-import ../helpers { cell, five_pits, import_table, table_of }
+import test_tabs { BrowserTab, css }
+import ../helpers { cell, open_five_pits, table_of }
 
 with test_tabs
 
 const field = css("tbody input")
 
 fn open_counts() -> BrowserTab {
-  tab = open_tab("/")
-  import_table(tab, five_pits)
+  tab = open_five_pits()
   tab.click("Counts")
   tab
 }

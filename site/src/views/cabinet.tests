@@ -1,7 +1,7 @@
 import test_tabs { BrowserTab, css, open_tab, wait }
 import ../helpers {
   choose_from_digs, expect_margin, import_table, look_up, pin_pair, score, set_aside, shelves,
-  sort_fully, the_eight, type_in_cell,
+  sort_fully, the_eight, three_alike, type_in_cell,
 }
 
 with test_tabs
@@ -39,7 +39,6 @@ fn expect_leeway(tab: BrowserTab, name: Str, run: [Text]) {
     }
 }
 
-const three_alike = "Pit,A,B\nN,95,5\nP,60,40\nQ,50,50\nR,40,60\nS,5,95\nE,0,0"
 const one_tiny = "Pit,A,B\nN,100,0\nO,90,10\nP,70,30\nT,2,2\nR,30,70\nS,0,100"
 
 test "neighbors are marked up to their two margins together, and the marks follow an edit" {

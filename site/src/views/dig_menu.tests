@@ -1,7 +1,7 @@
 import test_tabs { css, open_tab, wait }
 import ../helpers {
-  choose_from_digs, five_pits, import_table, latest_download, pin_pair, score, set_aside, shelves,
-  sort_fully, type_in_cell,
+  choose_from_digs, five_pits, import_table, latest_download, miss_change, open_five_pits,
+  other_tab_notice, pin_pair, pins_of, score, set_aside, shelves, sort_fully, type_in_cell,
 }
 
 with test_tabs
@@ -19,8 +19,7 @@ test "a table is imported, sorted and downloaded in its new order" {
 }
 
 test "a pit that's set aside is downloaded under a divider, and is imported as set aside" {
-  tab = open_tab("/")
-  import_table(tab, five_pits)
+  tab = open_five_pits()
   choose_from_digs(tab, "Download the counts, in order")
   expect latest_download(tab) == "\u{feff}{five_pits.replace("\n", "\r\n")}\r\n"
 
@@ -106,7 +105,7 @@ test "the order and the pins outlast a reload" {
   tab.click("One move")
   before = shelves(tab)
   tab.reload()
-  expect shelves(tab) == before and tab.texts(css(".pins li")) == ["Kiln before Well"]
+  expect shelves(tab) == before and pins_of(tab) == ["Kiln before Well"]
 }
 
 test "a tab that's sorting gives way to a pin from another" {
@@ -114,7 +113,7 @@ test "a tab that's sorting gives way to a pin from another" {
   first.click("Sort the shelves")
   pin_pair(second, "Kiln", "Well")
   wait(5s)
-  expect first.texts(css(".pins li")) == ["Kiln before Well"] and first.is_disabled("Undo")
+  expect pins_of(first) == ["Kiln before Well"] and first.is_disabled("Undo")
   expect shelves(first) == shelves(second)
 }
 
@@ -123,9 +122,9 @@ test "an automatic move doesn't save over a pin that this tab hasn't heard of ye
   pin_pair(other, "Kiln", "Well")
   tab = open_tab("/")
   tab.click("Sort the shelves")
-  tab.store(:local, "study", other.stored(:local, "study"), is_heard: false)
+  miss_change(tab, other)
   wait(5s)
-  expect tab.texts(css(".pins li")) == ["Kiln before Well"] and shelves(tab) == shelves(other)
+  expect pins_of(tab) == ["Kiln before Well"] and shelves(tab) == shelves(other)
   expect tab.stored(:local, "study") == other.stored(:local, "study")
 }
 
@@ -133,10 +132,10 @@ test "a jumble doesn't save over a pin that this tab slept through" {
   other = open_tab("/", browser: "other")
   pin_pair(other, "Kiln", "Well")
   tab = open_tab("/")
-  tab.store(:local, "study", other.stored(:local, "study"), is_heard: false)
+  miss_change(tab, other)
   wait(1m)
   tab.click("Jumble")
-  expect tab.texts(css(".pins li")) == ["Kiln before Well"]
+  expect pins_of(tab) == ["Kiln before Well"]
   expect tab.stored(:local, "study") == other.stored(:local, "study")
 }
 
@@ -146,7 +145,7 @@ test "nor does Undo, Redo or an import, and she's told why" {
   pin_pair(other, "Kiln", "Well")
   tab = open_tab("/")
   for button in ["One move", "One move", "Undo"] { tab.click(button) }
-  tab.store(:local, "study", other.stored(:local, "study"), is_heard: false)
+  miss_change(tab, other)
   step = each("Undo", "Redo", "Import")
   if step == "Import" {
     import_table(tab, three_pits)
@@ -155,7 +154,7 @@ test "nor does Undo, Redo or an import, and she's told why" {
     tab.click(step)
   }
 
-  expect tab.is_visible("Another tab had changed the dig. Here it is now, so please try again.")
+  expect tab.is_visible(other_tab_notice)
   expect tab.stored(:local, "study") == other.stored(:local, "study")
 }
 
@@ -165,7 +164,7 @@ test "a tab that has caught up saves again, even the very dig that it last saved
   tab = open_tab("/")
   for button in ["One move", "Undo"] { tab.click(button) }
   last_saved = tab.stored(:local, "study")
-  tab.store(:local, "study", other.stored(:local, "study"), is_heard: false)
+  miss_change(tab, other)
   tab.click("Jumble")
   tab.click("Unpin Threshold before Kiln")
   expect tab.stored(:local, "study") == last_saved
@@ -177,7 +176,7 @@ test "sorting keeps a pin that couldn't be saved" {
   tab.set_storage_full(true)
   pin_pair(tab, "Kiln", "Well")
   sort_fully(tab)
-  expect tab.texts(css(".pins li")) == ["Kiln before Well"] and score(tab) == "94.1%"
+  expect pins_of(tab) == ["Kiln before Well"] and score(tab) == "94.1%"
 }
 
 test "saved text that can't be read gives way to the sample" {
@@ -270,7 +269,7 @@ test "an import that she doesn't confirm keeps both her dig and her pasted text"
   expect tab.value("Table") == three_pits and tab.count(css(".shelf")) == 13
   tab.click("Import")
   tab.click("Replace")
-  expect shelves(tab).size == 3 and tab.count(css(".pins li")) == 0
+  expect shelves(tab).size == 3 and pins_of(tab).is_empty()
 }
 
 test "a table that she has typed outlasts Escape" {

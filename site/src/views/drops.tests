@@ -1,6 +1,9 @@
 // What a screen reader is told of a shelf that's dropped.
-import test_tabs { BrowserTab, css, open_tab, wait }
-import ../helpers { five_pits, import_table, notices, pin_pair, set_aside, shelves }
+import test_tabs { BrowserTab, css, wait }
+import ../helpers {
+  miss_change, move_by_keys, notices, open_five_pits, other_tab_notice, pin_pair, set_aside,
+  shelves,
+}
 
 with test_tabs
 
@@ -14,18 +17,8 @@ fn not_moved(name: Str, place: Int, count: Int = 5) -> Text {
   "{name} wasn't moved, and is {place} of {count} in Pits, from the top shelf down."
 }
 
-fn move_by_keys(tab: BrowserTab, name: Str, down: Int) {
-  tab.press_in("Move {name}", "space")
-  for _ in 0..down.abs() {
-    tab.press(if down > 0 { "down" } else { "up" })
-  }
-
-  tab.press("space")
-}
-
 test "a drop that a pin refuses is announced where the pit has stayed" {
-  tab = open_tab("/")
-  import_table(tab, five_pits)
+  tab = open_five_pits()
   pin_pair(tab, "S", "N")
   move_by_keys(tab, "N", 4)
   expect shelves(tab) == ["N", "O", "M", "Q", "S"] and announced(tab) == not_moved("N", 1)
@@ -37,9 +30,8 @@ test "a drop that a pin refuses is announced where the pit has stayed" {
 test "wherever any pit is dropped, by the keys or the pointer, it's announced where it now is" {
   set_time_limit(240s)
   is_by_keys = each(true, false)
-  tab = open_tab("/")
+  tab = open_five_pits()
   tab.set_reduced_motion(true)
-  import_table(tab, five_pits)
   pin_pair(tab, "Q", "O")
   pin_pair(tab, "S", "Q")
   first = shelves(tab)
@@ -72,14 +64,13 @@ test "wherever any pit is dropped, by the keys or the pointer, it's announced wh
 
 test "a drop that another tab's work stops isn't announced as made" {
   set_time_limit(120s)
-  (tab, other) = (open_tab("/"), open_tab("/", browser: "other"))
-  for it in [tab, other] { import_table(it, five_pits) }
+  (tab, other) = (open_five_pits(), open_five_pits(browser: "other"))
   gone: Text? = each(none, "O", "S")
   if gone is some(name) { set_aside(other, name) } else { other.click("Turn over") }
-  tab.store(:local, "study", other.stored(:local, "study"), is_heard: false)
+  miss_change(tab, other)
   move_by_keys(tab, "O", 1)
   expect shelves(tab) == shelves(other)
-  expect notices(tab) == ["Another tab had changed the dig. Here it is now, so please try again."]
+  expect notices(tab) == [other_tab_notice]
   expect announced(tab) == match gone {
     none => not_moved("O", 4)
     some("O") => "O wasn't moved."
@@ -88,8 +79,7 @@ test "a drop that another tab's work stops isn't announced as made" {
 }
 
 test "lifting, moving, canceling and dropping in place are announced, after a refusal too" {
-  tab = open_tab("/")
-  import_table(tab, five_pits)
+  tab = open_five_pits()
   pin_pair(tab, "S", "N")
   move_by_keys(tab, "N", 4)
   list = "in Pits, from the top shelf down."

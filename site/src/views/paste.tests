@@ -2,8 +2,8 @@
 import random
 import test_tabs { BrowserTab, css, open_tab, wait }
 import ../helpers {
-  cell, choose_from_digs, five_pits, import_table, latest_download, notices, pin_pair, score,
-  set_aside, sort_fully, table_of,
+  cell, choose_from_digs, download_sequence, import_table, latest_download, miss_change, notices,
+  open_five_pits, pin_pair, pins_of, score, set_aside, sort_fully, table_of,
 }
 
 with test_tabs
@@ -16,8 +16,6 @@ fn paste(tab: BrowserTab, block: Str, row: Int = 1, column: Int = 1) {
   tab.click(cell(row, column))
   tab.paste(css("[role=grid]"), block.replace(" / ", "\n").replace(",", "\t"))
 }
-
-fn pins(tab: BrowserTab) -> List<Text> { tab.texts(css(".pins li")) }
 
 // The line under the table.
 fn report(tab: BrowserTab) -> Text {
@@ -36,14 +34,8 @@ fn true_report(before: Str, tab: BrowserTab) -> Text {
   "Changed {count.with_noun("cell", "cells")}"
 }
 
-fn sequence(tab: BrowserTab) -> Text {
-  choose_from_digs(tab, "Download the sequence")
-  latest_download(tab).trim().replace("\n", " / ")
-}
-
 fn open_with_n_before_s() -> BrowserTab {
-  tab = open_tab("/")
-  import_table(tab, five_pits)
+  tab = open_five_pits()
   pin_pair(tab, "N", "S")
   tab.click("Counts")
   tab
@@ -53,9 +45,9 @@ test "her table, pasted again in its first order, goes to the pits of its names"
   tab = open_with_n_before_s()
   paste(tab, first_order)
   expect table_of(tab) == turned_over and report(tab) == "Changed 0 cells"
-  expect sequence(tab).ends_with("1. N / 2. O / 3. M / 4. Q / 5. S / Pinned: N before S")
+  expect download_sequence(tab).ends_with("1. N / 2. O / 3. M / 4. Q / 5. S / Pinned: N before S")
   paste(tab, "N,80 / O,60 / M,30 / Q,5 / S,0")
-  expect table_of(tab) == turned_over.replace("N,90", "N,80") and pins(tab) == ["N before S"]
+  expect table_of(tab) == turned_over.replace("N,90", "N,80") and pins_of(tab) == ["N before S"]
   expect report(tab) == "Changed 1 cell"
 }
 
@@ -72,8 +64,8 @@ test "a count that's corrected in her spreadsheet is all that changes, in one st
   before = table_of(tab)
   paste(tab, unsorted.replace("Kiln,20,", "Kiln,21,"))
   expect before.contains("Kiln,20,") and table_of(tab) == before.replace("Kiln,20,", "Kiln,21,")
-  expect score(tab) == "100.0%" and sequence(tab).contains(" / 1. Alder Carr / ")
-  expect sequence(tab)
+  expect score(tab) == "100.0%" and download_sequence(tab).contains(" / 1. Alder Carr / ")
+  expect download_sequence(tab)
     .ends_with("12. Causeway / Not in the order: Badger Sett / Pinned: Kiln before Well")
   tab.click("Undo")
   expect table_of(tab) == before and tab.texts(css(".unshelved strong")) == ["Badger Sett"]
@@ -82,19 +74,18 @@ test "a count that's corrected in her spreadsheet is all that changes, in one st
 test "any other paste of a name that another pit has is refused, but new names go by position" {
   tab = open_with_n_before_s()
   paste(tab, first_order.replace("N,", "North,"))
-  expect table_of(tab) == turned_over and pins(tab) == ["N before S"]
+  expect table_of(tab) == turned_over and pins_of(tab) == ["N before S"]
   expect notices(tab) == [
     "Another pit is called O. A paste goes by name only if it has just the names of the rows that it covers.",
   ]
   expect report(tab) == "Nothing was changed"
   paste(tab, "South / Quarry")
   expect table_of(tab) == turned_over.replace("S,", "South,").replace("Q,", "Quarry,")
-  expect pins(tab) == ["N before South"]
+  expect pins_of(tab) == ["N before South"]
 }
 
 test "the line under the table says that a refused paste changed nothing" {
-  tab = open_tab("/")
-  import_table(tab, five_pits)
+  tab = open_five_pits()
   tab.click("Counts")
   paste(tab, "O,1,2,3")
   expect notices(tab) == ["Two pits can't both be called O."]
@@ -131,9 +122,8 @@ test "the line still tells of cells that can't be edited, and of a block that do
 }
 
 test "a paste that another tab's work stops isn't reported as made" {
-  (tab, other) = (open_with_n_before_s(), open_tab("/", browser: "other"))
-  import_table(other, five_pits)
-  tab.store(:local, "study", other.stored(:local, "study"), is_heard: false)
+  (tab, other) = (open_with_n_before_s(), open_five_pits(browser: "other"))
+  miss_change(tab, other)
   paste(tab, "S,1,2,3")
   expect table_of(tab) == first_order and report(tab) == "Nothing was changed"
 }
@@ -178,7 +168,7 @@ test "the largest table, pasted again upside down, has every count go to its own
   tab.click("Counts")
   corrected = rows.map(row => row.replace(",", ",100"))
   paste(tab, corrected.reversed().join(" / "))
-  expect report(tab) == "Changed 720 cells" and pins(tab) == ["Pit 59 before Pit 0"]
+  expect report(tab) == "Changed 720 cells" and pins_of(tab) == ["Pit 59 before Pit 0"]
   choose_from_digs(tab, "Download the counts, in order")
   expect latest_download(tab).ends_with("L\r\n{corrected.join("\r\n")}\r\n")
 }
@@ -270,7 +260,7 @@ test "whatever block is pasted, counts go to the right pits, which keep their pi
     expect table_of(tab) == written(rows) and notices(tab).size == notice_count
     expect report(tab)
       == if notice_count > 0 { "Nothing was changed" } else { true_report(before, tab) }
-    expect pins(tab) == ["{rows[4][0]} before {rows[0][0]}"]
+    expect pins_of(tab) == ["{rows[4][0]} before {rows[0][0]}"]
     expect tab.texts(css(".unshelved:has(button) strong")) == [rows[2][0]]
     wait(6s)
   }

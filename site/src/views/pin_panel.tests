@@ -1,5 +1,5 @@
 import test_tabs { css, open_tab }
-import ../helpers { pin_pair, score, shelves, sort_fully }
+import ../helpers { pin_pair, pins_of, score, set_aside, shelves, sort_fully }
 
 with test_tabs
 
@@ -52,7 +52,7 @@ test "a pin that makes no sense is refused, with the reason" {
   pin_pair(tab, "Well", "Orchard")
   pin_pair(tab, "Orchard", "Kiln")
   expect tab.is_visible("Your pins already put Kiln before Orchard.")
-  expect tab.texts(css(".pins li")) == ["Kiln before Well", "Well before Orchard"]
+  expect pins_of(tab) == ["Kiln before Well", "Well before Orchard"]
   tab.click("Unpin Kiln before Well")
   expect not tab.is_visible("Your pins already put Kiln before Orchard.")
 }
@@ -63,15 +63,14 @@ test "a half-filled form outlasts the sorting" {
   sort_fully(tab)
   tab.type("Later", "Well")
   tab.click("Pin")
-  expect tab.texts(css(".pins li")) == ["Kiln before Well"]
+  expect pins_of(tab) == ["Kiln before Well"]
 }
 
 test "pins that pass through a pit that's set aside still date the ends, and stop a drag" {
   tab = open_tab("/")
   pin_pair(tab, "Threshold", "Old Ford")
   pin_pair(tab, "Old Ford", "Kiln")
-  tab.click("Look at Old Ford")
-  tab.click("Set it aside")
+  set_aside(tab, "Old Ford")
   expect tab.texts(css(".end-label")) == ["Younger", "Older"]
   expect tab.attribute(css(".heads"), "d") == "M10,21 h0 M10,63 h0"
   before = shelves(tab)

@@ -1,42 +1,30 @@
-// The download of the sequence. The first six tests are the cases of its ticket.
+// The download of the sequence.
 import test_tabs { BrowserTab, css, open_tab, wait }
 import ../helpers {
-  choose_from_digs, five_pits, import_table, latest_download, pin_pair, score, set_aside, shelves,
-  sort_fully, the_eight, type_in_cell,
+  choose_from_digs, download_sequence, import_table, move_by_keys, open_five_pits, pin_pair,
+  pins_of, score, set_aside, shelves, sort_fully, the_eight, three_alike, type_in_cell,
 }
 
 with test_tabs
 
-// The file's lines, with slashes between them.
-fn download(tab: BrowserTab) -> Text {
-  count = tab.downloads().size
-  choose_from_digs(tab, "Download the sequence")
-  expect tab.downloads().size == count + 1
-  text = latest_download(tab).strip_suffix("\n") else panic("the last line is ended too")
-  text.replace("\n", " / ")
-}
-
 const heading = "Untitled, from oldest to youngest"
-const three_alike = "Pit,A,B\nN,95,5\nP,60,40\nQ,50,50\nR,40,60\nS,5,95\nE,0,0"
 
 test "the file is named for the dig, runs from the bottom up, and takes no step of Undo" {
-  tab = open_tab("/")
-  import_table(tab, five_pits)
+  tab = open_five_pits()
   pin_pair(tab, "S", "N")
   saved = tab.stored(:local, "study")
-  expect download(tab)
+  expect download_sequence(tab)
     == "{heading} / Fit: 100.0% / 1. S / 2. Q / 3. M / 4. O / 5. N / Pinned: S before N"
   expect tab.downloads()[0].name == "Untitled sequence.txt"
   expect tab.stored(:local, "study") == saved
   tab.click("Undo")
-  expect tab.count(css(".pins li")) == 0 and shelves(tab) == ["N", "O", "M", "Q", "S"]
+  expect pins_of(tab).is_empty() and shelves(tab) == ["N", "O", "M", "Q", "S"]
 }
 
 test "a pin that turns the shelves over turns the file over" {
-  tab = open_tab("/")
-  import_table(tab, five_pits)
+  tab = open_five_pits()
   pin_pair(tab, "N", "S")
-  expect download(tab)
+  expect download_sequence(tab)
     == "{heading} / Fit: 100.0% / 1. N / 2. O / 3. M / 4. Q / 5. S / Pinned: N before S"
 }
 
@@ -44,11 +32,11 @@ test "a mark is told on the first of its pair, and pits that are off the shelves
   tab = open_tab("/")
   import_table(tab, three_alike)
   pin_pair(tab, "S", "N")
-  expect download(tab)
+  expect download_sequence(tab)
     == "{heading} / Fit: 100.0% / 1. S / 2. R (could swap with Q) / 3. Q (could swap with P) / 4. P / 5. N / Not in the order: E / Pinned: S before N"
   pin_pair(tab, "Q", "P")
   set_aside(tab, "R")
-  expect download(tab)
+  expect download_sequence(tab)
     == "{heading} / Fit: 100.0% / 1. S / 2. Q / 3. P / 4. N / Not in the order: R / Not in the order: E / Pinned: S before N / Pinned: Q before P"
 }
 
@@ -56,7 +44,7 @@ test "a misfit is told as the page lists it, before any mark" {
   tab = open_tab("/")
   import_table(tab, the_eight("X,32,0,48,20\nY,8,0,8,9"))
   pin_pair(tab, "T", "N")
-  expect download(tab)
+  expect download_sequence(tab)
     == "{heading} / Fit: 92.5% / 1. T / 2. Y (may be chance; could swap with X) / 3. X (shaken loose) / 4. S / 5. R / 6. Q / 7. P / 8. O / 9. N / Pinned: T before N"
 }
 
@@ -64,10 +52,11 @@ test "shelves that haven't settled say so and have no misfit, and a name keeps i
   tab = open_tab("/")
   import_table(tab, "Pit,A,B\nN,100,0\nÉtang,0,100\nM,50,50")
   pin_pair(tab, "M", "N")
-  expect download(tab)
+  expect download_sequence(tab)
     == "{heading} / Fit: 80.0% (not settled) / 1. M / 2. Étang / 3. N / Pinned: M before N"
   sort_fully(tab)
-  expect download(tab) == "{heading} / Fit: 100.0% / 1. Étang / 2. M / 3. N / Pinned: M before N"
+  expect download_sequence(tab)
+    == "{heading} / Fit: 100.0% / 1. Étang / 2. M / 3. N / Pinned: M before N"
 }
 
 test "Heron Fen's file has Badger Sett loose, until it's set aside" {
@@ -76,11 +65,11 @@ test "Heron Fen's file has Badger Sett loose, until it's set aside" {
   pin_pair(tab, "Kiln", "Well")
   top =
     "1. Alder Carr / 2. Hearth / 3. Old Ford / 4. Kiln / 5. Eel Trap / 6. Granary / 7. Long Ditch"
-  expect download(tab)
+  expect download_sequence(tab)
     == "Heron Fen, from oldest to youngest / Fit: 94.1% / {top} / 8. Badger Sett (shaken loose) / 9. Well / 10. Threshold / 11. Orchard / 12. Sheepfold / 13. Causeway / Pinned: Kiln before Well"
   expect tab.downloads()[0].name == "Heron Fen sequence.txt"
   set_aside(tab, "Badger Sett")
-  expect download(tab)
+  expect download_sequence(tab)
     == "Heron Fen, from oldest to youngest / Fit: 100.0% / {top} / 8. Well / 9. Threshold / 10. Orchard / 11. Sheepfold / 12. Causeway / Not in the order: Badger Sett / Pinned: Kiln before Well"
 }
 
@@ -89,9 +78,9 @@ test "the file calls neither end older while the page doesn't, even if there's a
   import_table(tab, "Pit,A,B\nN,90,10\nS,10,90\nE,0,0")
   undated =
     "Untitled, in order, with neither end dated / Fit: 100.0% / 1. S / 2. N / Not in the order: E"
-  expect download(tab) == undated
+  expect download_sequence(tab) == undated
   pin_pair(tab, "E", "N")
-  expect download(tab) == "{undated} / Pinned: E before N"
+  expect download_sequence(tab) == "{undated} / Pinned: E before N"
 }
 
 test "there's no sequence to download while the shelves are bare" {
@@ -101,7 +90,7 @@ test "there's no sequence to download while the shelves are bare" {
   expect tab.is_disabled("Download the sequence")
   tab.press("escape")
   type_in_cell(tab, 2, 3, "12")
-  expect download(tab).contains("Fit: 100.0% / 1. Pit 2 / Not in the order: Pit 1 / ")
+  expect download_sequence(tab).contains("Fit: 100.0% / 1. Pit 2 / Not in the order: Pit 1 / ")
   tab.click("Shelves")
   set_aside(tab, "Pit 2")
   tab.click(css("#digs"))
@@ -112,7 +101,7 @@ test "a download in the middle of a sort has that moment's fit, and the sorting 
   tab = open_tab("/")
   tab.click("Sort the shelves")
   wait(1s)
-  text = download(tab)
+  text = download_sequence(tab)
   expect text.contains(" / Fit: {score(tab)} (not settled) / 1. {shelves(tab)[12]} / ")
   wait(30s)
   expect score(tab) == "94.1%"
@@ -121,11 +110,11 @@ test "a download in the middle of a sort has that moment's fit, and the sorting 
 test "a shelf that's held is let go by the menu, so the file and the page agree" {
   tab = open_tab("/")
   import_table(tab, three_alike)
-  before = download(tab)
+  before = download_sequence(tab)
   if each(true, false) { tab.press_in("Move P", "space") } else { tab.click("Move P") }
   tab.press("down")
   expect tab.count(css(".between")) == 1
-  expect download(tab) == before and tab.count(css(".between")) == 2
+  expect download_sequence(tab) == before and tab.count(css(".between")) == 2
 }
 
 // All but the file's heading, as she'd copy it from the screen.
@@ -148,7 +137,7 @@ fn copied_by_hand(tab: BrowserTab) -> Text {
   }
 
   for name in tab.texts(css(".unshelved strong")) { lines.push("Not in the order: {name}") }
-  for pin in tab.texts(css(".pins li")) { lines.push("Pinned: {pin}") }
+  for pin in pins_of(tab) { lines.push("Pinned: {pin}") }
   lines.join(" / ")
 }
 
@@ -176,13 +165,12 @@ test "with 60 pits and 12 styles, the file is what she'd copy from the screen, s
   pin_pair(tab, "Pit 50", "Pit 5")
   pin_pair(tab, "Pit 21", "Pit 20")
   set_aside(tab, "Pit 30")
-  tab.press_in("Move Pit 0", "space")
-  for key in ["down", "down", "down", "space"] { tab.press(key) }
-  expect download(tab) == "{heading} / {copied_by_hand(tab)}"
-  expect download(tab).contains("(not settled)")
+  move_by_keys(tab, "Pit 0", 3)
+  expect download_sequence(tab) == "{heading} / {copied_by_hand(tab)}"
+  expect download_sequence(tab).contains("(not settled)")
 
   sort_fully(tab)
-  text = download(tab)
+  text = download_sequence(tab)
   expect text == "{heading} / {copied_by_hand(tab)}"
   for doubt in ["shaken loose", "may be chance", "could swap"] { expect text.contains(doubt) }
 }
