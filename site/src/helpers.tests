@@ -62,6 +62,9 @@ pub fn import_table(tab: BrowserTab, text: Str) {
   tab.click("Import")
 }
 
+// Midden belongs between the other two.
+pub const three_pits = "Pit,Plain,Glazed\nNorth,9,1\nSouth,2,8\nMidden,5,5"
+
 // These fit at 100%, as they are or upside down.
 pub const five_pits = "Pit,A,B,C\nN,90,10,0\nO,60,35,5\nM,30,50,20\nQ,5,45,50\nS,0,10,90"
 
