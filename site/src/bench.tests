@@ -1,11 +1,22 @@
-// Saving, and giving way to another tab's changes.
-import test_tabs { open_tab, wait }
+// The latest changes, saving, and giving way to another tab's work.
+import test_tabs { css, open_tab, wait }
 import ./helpers {
-  import_table, miss_change, other_tab_notice, pin_pair, pins_of, score, shelves, sort_fully,
-  three_pits,
+  import_table, miss_change, move_by_keys, open_five_pits, other_tab_notice, pin_pair, pins_of,
+  score, shelves, sort_fully, three_pits, type_in_cell,
 }
 
 with test_tabs
+
+test "the latest changes are listed from the newest, each with the fit that it left" {
+  tab = open_five_pits()
+  move_by_keys(tab, "N", 1)
+  tab.click("Counts")
+  type_in_cell(tab, 1, 2, "61")
+  tab.type("Name of A", "Plain")
+  tab.press("enter")
+  expect tab.texts(css(".day-book li"))
+    == ["You renamed A 88.5%", "You edited the table 88.5%", "You moved N 88.4%"]
+}
 
 test "the order and the pins outlast a reload" {
   tab = open_tab("/")

@@ -250,3 +250,15 @@ test "a spreadsheet's totals aren't taken for a pit or a style, any more than by
   tab.press("enter")
   expect tab.texts(cell(3, 1)) == ["Pit 3"] and tab.value("Name of Style 1") == "Style 1"
 }
+
+test "pits can be added up to sixty" {
+  set_time_limit(120s)
+  tab = open_tab("/")
+  import_table(tab, "Pit,A\n" + List.filled_by(59, at => "P{at + 1},1").join("\n"))
+  tab.click("Counts")
+  tab.click("Add a pit")
+  expect tab.texts(css(".unshelved")) == ["Pit 60 has no sherds counted yet"]
+  expect tab.is_disabled("Add a pit")
+  tab.click("Undo")
+  expect tab.is_enabled("Add a pit")
+}

@@ -202,3 +202,24 @@ test "each of two loose neighbors is blamed for a style that it spoils, either w
   tab.click("Turn over")
   expect tab.texts(css(".misfit p")) == blame.reversed()
 }
+
+test "two pits are too few to order, and a closer look tells a tiny share from none" {
+  tab = open_tab("/")
+  import_table(tab, "Pit,A,B,C\nN,999,1,0\nS,1,7,0")
+  expect tab.texts(css(".verdict")) == ["It takes three pits before one order can beat another."]
+  tab.click("Look at N")
+  expect tab.texts(css("dialog thead th")) == ["Style", "Sherds", "Here", "Below: S"]
+  expect tab.texts(css("dialog tbody tr > :nth-child(3)")) == ["100%", "<1%", "0%"]
+  expect tab.texts(css("dialog tbody tr > :nth-child(4)")) == ["13%", "88%", "0%"]
+}
+
+test "a closer look suspects a pin only if the misfit has one" {
+  tab = open_tab("/")
+  sort_fully(tab)
+  pin_pair(tab, "Kiln", "Well")
+  mixed = "Its fill may be mixed, or the pit may have had a special use."
+  expect look_up(tab, "Badger Sett", ".finding").ends_with(mixed)
+  pin_pair(tab, "Badger Sett", "Well")
+  expect look_up(tab, "Badger Sett", ".finding")
+    .ends_with("{mixed} A pin may also be holding it out of place.")
+}

@@ -68,3 +68,16 @@ test "before her dig is replaced, she's told each way in which Undo can lose it"
     expect tab.has_text(css("dialog"), limit)
   }
 }
+
+test "a sample with none of her own work is replaced without a question, and so is its field note" {
+  tab = open_tab("/")
+  sort_fully(tab)
+  set_aside(tab, "Badger Sett")
+  choose_from_digs(tab, "First Season 6 pits to try by hand")
+  expect tab.count(css("dialog")) == 0 and shelves(tab).size == 6
+  expect tab.texts(css(".field-note"))
+    == ["From the field notes Pit B was dug through the fill of Pit A."]
+  import_table(tab, five_pits)
+  expect tab.count(css("dialog")) == 0 and shelves(tab) == ["N", "O", "M", "Q", "S"]
+  expect tab.count(css(".field-note")) == 0
+}

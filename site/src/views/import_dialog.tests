@@ -1,6 +1,8 @@
 // What the dialog for an import refuses, and what it keeps.
 import test_tabs { css, open_tab }
-import ../helpers { choose_from_digs, import_table, pin_pair, pins_of, shelves, three_pits }
+import ../helpers {
+  choose_from_digs, five_pits, import_table, pin_pair, pins_of, shelves, three_pits,
+}
 
 with test_tabs
 
@@ -85,4 +87,28 @@ test "however the dialog is left, its name and table stay until they've been imp
   for button in ["Import", "Replace"] { tab.click(button) }
   choose_from_digs(tab, "Import a table…")
   expect tab.value("Name of the dig") == "Untitled" and tab.value("Table") == ""
+}
+
+test "a dig's name is trimmed, for the menu and the download, and a blank one is Untitled" {
+  (typed, title) = each(("  Mill Lane ", "Mill Lane"), ("   ", "Untitled"))
+  tab = open_tab("/")
+  choose_from_digs(tab, "Import a table…")
+  tab.type("Name of the dig", typed)
+  tab.type("Table", five_pits)
+  tab.click("Import")
+  expect tab.texts(css("#digs .title")) == ["Dig: {title}"]
+  choose_from_digs(tab, "Download the counts, in order")
+  expect tab.downloads().map(file => file.name) == ["{title}.csv"]
+}
+
+test "a file of over a million bytes is refused, and what she had typed stays" {
+  tab = open_tab("/")
+  choose_from_digs(tab, "Import a table…")
+  tab.type("Table", "Pit,A\nN,1")
+  tab.add_file("large.csv", "text/csv", "x".repeat(1_000_001).bytes)
+  tab.type(css("input[type=file]"), "large.csv")
+  expect tab.is_visible("That isn't a table that's saved as CSV in UTF-8.")
+  expect tab.value("Table") == "Pit,A\nN,1"
+  tab.click("Import")
+  expect shelves(tab) == ["N"]
 }
