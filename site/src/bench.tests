@@ -1,8 +1,8 @@
 // The latest changes, saving, and giving way to another tab's work.
 import test_tabs { css, open_tab, wait }
 import ./helpers {
-  import_table, miss_change, move_by_keys, open_five_pits, other_tab_notice, pin_pair, pins_of,
-  score, shelves, sort_fully, three_pits, type_in_cell,
+  import_table, miss_change, move_by_keys, notices, open_five_pits, other_tab_notice, pin_pair,
+  pins_of, score, shelves, sort_fully, three_pits, type_in_cell,
 }
 
 with test_tabs
@@ -96,4 +96,13 @@ test "a tab that has caught up saves again, even the very dig that it last saved
   tab.click("Jumble")
   tab.click("Unpin Threshold before Kiln")
   expect tab.stored(:local, "study") == last_saved
+}
+
+test "a pin that another tab's work stops empties the form, and isn't called a contradiction" {
+  (tab, other) = (open_five_pits(), open_five_pits(browser: "other"))
+  other.click("Turn over")
+  miss_change(tab, other)
+  pin_pair(tab, "S", "N")
+  expect pins_of(tab).is_empty() and notices(tab) == [other_tab_notice]
+  expect tab.value("Earlier") == "" and tab.count(css("p.danger")) == 0
 }

@@ -118,6 +118,19 @@ test "no pins are said to have gone if another tab's work stops the removal" {
   expect notices(tab) == [other_tab_notice]
 }
 
+test "they are said to have gone if the other tab had removed that very pit" {
+  (tab, other) = (open_five_pits(), open_five_pits(browser: "other"))
+  for it in [tab, other] {
+    pin_pair(it, "S", "M")
+    it.click("Counts")
+  }
+
+  other.click("Remove M")
+  miss_change(tab, other)
+  tab.click("Remove M")
+  expect notices(tab) == ["You removed M, and 1 pin went with it.", other_tab_notice]
+}
+
 test "a pit can be removed by the keys" {
   tab = open_tab("/")
   tab.click("Counts")

@@ -78,6 +78,15 @@ test "a drop that another tab's work stops isn't announced as made" {
   }
 }
 
+test "a drop is announced as made if the other tab has left the shelves just as it would" {
+  (tab, other) = (open_five_pits(), open_five_pits(browser: "other"))
+  move_by_keys(other, "O", 1)
+  if each(false, true) { pin_pair(other, "S", "N") }
+  miss_change(tab, other)
+  move_by_keys(tab, "O", 1)
+  expect notices(tab) == [other_tab_notice] and announced(tab) == dropped("O", 3)
+}
+
 test "lifting, moving, canceling and dropping in place are announced, after a refusal too" {
   tab = open_five_pits()
   pin_pair(tab, "S", "N")

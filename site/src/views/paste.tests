@@ -3,7 +3,7 @@ import random
 import test_tabs { BrowserTab, css, open_tab, wait }
 import ../helpers {
   cell, choose_from_digs, download_sequence, import_table, latest_download, miss_change, notices,
-  open_five_pits, pin_pair, pins_of, score, set_aside, sort_fully, table_of,
+  open_five_pits, other_tab_notice, pin_pair, pins_of, score, set_aside, sort_fully, table_of,
 }
 
 with test_tabs
@@ -34,8 +34,8 @@ fn true_report(before: Str, tab: BrowserTab) -> Text {
   "Changed {count.with_noun("cell", "cells")}"
 }
 
-fn open_with_n_before_s() -> BrowserTab {
-  tab = open_five_pits()
+fn open_with_n_before_s(browser: Str = "tab") -> BrowserTab {
+  tab = open_five_pits(browser: browser)
   pin_pair(tab, "N", "S")
   tab.click("Counts")
   tab
@@ -126,6 +126,24 @@ test "a paste that another tab's work stops isn't reported as made" {
   miss_change(tab, other)
   paste(tab, "S,1,2,3")
   expect table_of(tab) == first_order and report(tab) == "Nothing was changed"
+}
+
+test "a paste that the other tab had made too is reported as made" {
+  (tab, other) = (open_with_n_before_s(), open_with_n_before_s(browser: "other"))
+  paste(other, "S,1,2,3")
+  miss_change(tab, other)
+  paste(tab, "S,1,2,3")
+  expect notices(tab) == [other_tab_notice] and report(tab) == "Changed 3 cells"
+}
+
+test "a paste that asks for no change is reported so, even if two pits were saved with one name" {
+  tab = open_five_pits()
+  saved = tab.stored(:local, "study") else ""
+  tab.store(:local, "study", saved.replace(`"name":"O"`, `"name":"n"`))
+  tab.reload()
+  tab.click("Counts")
+  paste(tab, "10,", column: 3)
+  expect notices(tab) == ["Two pits can't both be called n."] and report(tab) == "Changed 0 cells"
 }
 
 test "a bad count is reported under its own pit's name, and nothing is pasted" {
