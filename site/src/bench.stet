@@ -18,6 +18,15 @@ const storage_key = "study"
 // Something that was done, and the fit that it left.
 pub data Entry { what: Text, score: Int }
 
+// What came of a change. Apart from Undo and Redo, each function here that makes one returns this.
+pub data Outcome {
+  // Whether the bench now has what was asked for. The rules may refuse a change, and another tab's
+  // work may stop one. It still counts as made if the bench is like that anyway.
+  is_made: Bool,
+  // What to tell her of a refusal. She has already been told of another tab's work.
+  refusal: Text? = none,
+}
+
 // All that Undo takes back.
 data Work { study: Study, day_book: List<Entry> }
 
@@ -57,11 +66,16 @@ pub fn forget_unread_text() { @unread_text = none }
 // it's by this call that their claims know what was on the bench.
 fn current() -> Dig { @dig }
 
-// Makes an automatic move, or returns false if it wouldn't improve the fit.
-pub fn improve(order: [PitId], what: Str) -> Bool {
+// Makes an automatic move, unless it wouldn't improve the fit.
+pub fn improve(order: [PitId], what: Str) -> Outcome {
   claim never uses save except [record]
-  claim result == (record called)
-  claim result or Dig.improve(order: order) returned false
+  claim record called or Dig.improve(order: order) returned false
+  claim if record called {
+    last record returned outcome and outcome == result
+  } else {
+    not result.is_made
+  }
+
   claim before record(now, _) {
     last current returned was
       and has_same_finds(now, was)
@@ -70,12 +84,11 @@ pub fn improve(order: [PitId], what: Str) -> Bool {
   }
 
   var changed = current()
-  if not changed.improve(order) { return false }
+  if not changed.improve(order) { return Outcome { is_made: false } }
   record(changed, what)
-  true
 }
 
-pub fn arrange(order: [PitId], what: Str) {
+pub fn arrange(order: [PitId], what: Str) -> ignorable Outcome {
   claim record called
   claim before record(now, _) {
     last current returned was
@@ -84,13 +97,17 @@ pub fn arrange(order: [PitId], what: Str) {
       and now == was.arranged(order)
   }
 
-  change(current().arranged(order), what)
+  changed = current().arranged(order)
+  wanted = changed.shelved()
+  outcome = change(changed, what)
+
+  // Only the shelves were asked for, so another tab's dig will do if it has those.
+  Outcome { is_made: outcome.is_made or @shelved == wanted }
 }
 
-// Returns false if the pin is refused.
-pub fn pin(clue: Pin, what: Str) -> Bool {
-  claim result == (record called)
-  claim result or Dig.pin(pin: clue) returned false
+pub fn pin(clue: Pin, what: Str) -> Outcome {
+  claim (result.refusal is none) == (record called)
+  claim result.refusal is none or Dig.pin(pin: clue) returned false
   claim before record(now, _) {
     last current returned was and has_same_finds(now, was) and every other: Pin {
       now.pins.has(other) == (was.pins.has(other) or other == clue)
@@ -100,12 +117,15 @@ pub fn pin(clue: Pin, what: Str) -> Bool {
   claim before record(now, _) { last current returned was and spares_shelves(now, was) }
 
   var changed = current()
-  if not changed.pin(clue) { return false }
+  if not changed.pin(clue) {
+    (earlier, later) = (changed.name_of(clue.earlier), changed.name_of(clue.later))
+    return Outcome { is_made: false, refusal: "Your pins already put {later} before {earlier}." }
+  }
+
   change(changed, what)
-  true
 }
 
-pub fn unpin(clue: Pin, what: Str) {
+pub fn unpin(clue: Pin, what: Str) -> ignorable Outcome {
   claim record called
   claim before record(now, _) {
     last current returned was
@@ -119,7 +139,7 @@ pub fn unpin(clue: Pin, what: Str) {
   change(changed, what)
 }
 
-pub fn set_aside(id: PitId, what: Str) {
+pub fn set_aside(id: PitId, what: Str) -> ignorable Outcome {
   claim record called
   claim before record(now, _) { last current returned was and is_set_aside(now, was, id) }
 
@@ -128,7 +148,7 @@ pub fn set_aside(id: PitId, what: Str) {
   change(changed, what)
 }
 
-pub fn put_back(id: PitId, what: Str) {
+pub fn put_back(id: PitId, what: Str) -> ignorable Outcome {
   claim record called
   claim before record(now, _) {
     last current returned was and is_put_back(now, was, id) and is_best_placed(now, id)
@@ -139,10 +159,10 @@ pub fn put_back(id: PitId, what: Str) {
   change(changed, what)
 }
 
-// Changes the table of counts. Returns the reason if that would leave a name that won't do.
-pub fn enter(asked: Edit, what: Str) -> Text? {
-  claim (result is none) == (record called)
-  claim last edits.problem_with returned problem and problem == result
+// Changes the table of counts. It's refused if that would leave a name that won't do.
+pub fn enter(asked: Edit, what: Str) -> Outcome {
+  claim (result.refusal is none) == (record called)
+  claim last edits.problem_with returned problem and problem == result.refusal
   claim before record(now, _) {
     last current returned was
       and now.pins == pins_after(asked, was.pins)
@@ -156,39 +176,46 @@ pub fn enter(asked: Edit, what: Str) -> Text? {
 
   before = current()
   changed = asked.applied_to(before)
-  problem = edits.problem_with(changed, before)
-  if problem is none { change(changed, what) }
-  problem
+  refusal = edits.problem_with(changed, before)
+  if refusal is none {
+    change(changed, what)
+  } else {
+    Outcome { is_made: changed == before, refusal }
+  }
 }
 
 // Puts a changed dig on the bench, as one step that can be undone.
-fn record(take changed: Dig, what: Str) {
+fn record(take changed: Dig, what: Str) -> Outcome {
   claim before save() { last catch_up returned false }
 
-  if changed == @dig or catch_up() { return }
+  if changed == @dig { return Outcome { is_made: true } }
+
+  // The other tab may have made this very change.
+  if catch_up() { return Outcome { is_made: changed == @dig } }
   @history.record(@work)
   @work.study.dig = changed
   @work.day_book.push(Entry { what, score: changed.score() })
   if @work.day_book.size > day_book_length { _ = @work.day_book.remove(0) }
   save()
+  Outcome { is_made: true }
 }
 
 // A change of the student's own pauses the sorting, so that she sees what it did.
-fn change(take changed: Dig, what: Str) {
+fn change(take changed: Dig, what: Str) -> Outcome {
   @is_sorting = false
   record(changed, what)
 }
 
-// Returns false if it follows another tab instead.
-pub fn open(take opened: Study) -> Bool {
+// Another tab's work always stops this, whichever dig it has left.
+pub fn open(take opened: Study) -> Outcome {
   claim before save() { last catch_up returned false }
 
-  if catch_up() { return false }
+  if catch_up() { return Outcome { is_made: false } }
   @is_sorting = false
   @history.record(@work)
   @work = Work(opened)
   save()
-  true
+  Outcome { is_made: true }
 }
 
 pub fn step_back() {

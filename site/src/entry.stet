@@ -1,33 +1,30 @@
 // Changes to the table of counts.
 import unicode
 import widgets/toasts
-import ./bench
+import ./bench { Outcome }
 import ./rules/edits { Correction, Edit }
 import ./rules/finds { PitId, Style }
 
-fn enter(what: Str, change: Edit) {
-  if bench.enter(change, what) is some(why) { toasts.show(why, kind: :warning) }
+fn enter(what: Str, change: Edit) -> ignorable Outcome {
+  outcome = bench.enter(change, what)
+  if outcome.refusal is some(why) { toasts.show(why, kind: :warning) }
+  outcome
 }
 
 // Returns how many of the cells have changed, or none if the edit wasn't made.
 pub fn correct(cells: [Correction]) -> Int? {
-  change = Edit.correct(cells)
-  wanted = change.applied_to(bench.dig)
-  count = edits.changed_cells(wanted.pits, bench.dig.pits)
-  enter("You edited the table", change)
-  if bench.dig == wanted { count } else { none }
+  before = bench.dig
+  if not enter("You edited the table", :correct(cells)).is_made { return none }
+  edits.changed_cells(bench.dig.pits, before.pits)
 }
 
 pub fn add_pit() { enter("You added a pit", :add_pit) }
 
 pub fn remove_pit(id: PitId) {
-  (what, change) = ("You removed {bench.dig.name_of(id)}", Edit.remove_pit(id))
-  remaining = change.applied_to(bench.dig)
-  lost = bench.dig.pins.size - remaining.pins.size
-  enter(what, change)
-
-  // The bench may have followed another tab instead.
-  if lost > 0 and bench.dig == remaining {
+  (what, pin_count) = ("You removed {bench.dig.name_of(id)}", bench.dig.pins.size)
+  if not enter(what, :remove_pit(id)).is_made { return }
+  lost = pin_count - bench.dig.pins.size
+  if lost > 0 {
     toasts.show("{what}, and {lost.with_noun("pin", "pins")} went with it.", kind: :warning)
   }
 }

@@ -2,7 +2,7 @@
 import random
 import extra/sortable
 import widgets/toasts
-import ./bench
+import ./bench { Outcome }
 import ./rules/finds { PitId }
 import ./rules/search { Change }
 
@@ -22,12 +22,12 @@ task keep_sorting {
   bench.set_sorting(false)
 }
 
-// Returns false if there's no move to keep.
+// Returns false if no move was made.
 pub fn make_one_move() -> ignorable Bool {
   claim never uses bench.save except [bench.improve]
 
   next = @proposal else return false
-  bench.improve(next.order, describe(next.change))
+  bench.improve(next.order, describe(next.change)).is_made
 }
 
 fn describe(change: Change) -> Text {
@@ -49,13 +49,14 @@ pub fn turn_over() {
   bench.arrange(bench.order.reversed(), "You turned the stack over")
 }
 
-pub fn move_by_hand(move: sortable.Move<PitId>) {
+pub fn move_by_hand(move: sortable.Move<PitId>) -> Outcome {
   var order = copy bench.order
   move.apply(edit order, id => id)
   if bench.dig.pin_against(order) is some(pin) {
     (earlier, later) = (bench.dig.name_of(pin.earlier), bench.dig.name_of(pin.later))
-    toasts.show("{earlier} is pinned before {later}, so it has to stay below it.", kind: :warning)
-    return
+    why = "{earlier} is pinned before {later}, so it has to stay below it."
+    toasts.show(why, kind: :warning)
+    return Outcome { is_made: false, refusal: why }
   }
 
   bench.arrange(order, "You moved {bench.dig.name_of(move.id)}")

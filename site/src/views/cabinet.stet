@@ -32,9 +32,8 @@ pub view Cabinet() {
   }
 
   fn drop(move: sortable.Move<PitId>) {
-    (name, wanted) = (bench.dig.name_of(move.id), after_move(bench.shelved, move))
-    sorting.move_by_hand(move)
-    @refusal = if bench.shelved == wanted { none } else { not_moved(name) }
+    name = bench.dig.name_of(move.id)
+    @refusal = if sorting.move_by_hand(move).is_made { none } else { not_moved(name) }
   }
 
   // These follow a drag, so the spindles and marks show what a drop would do.

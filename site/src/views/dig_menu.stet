@@ -31,7 +31,7 @@ action open(study: Study, side: Side) {
     if not is_sure { return }
   }
 
-  if not bench.open(study) { return }
+  if not bench.open(study).is_made { return }
   if @is_importing { (@is_importing, @draft) = (false, Draft {}) }
   workspace.turn_to(side)
 }

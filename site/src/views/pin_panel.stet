@@ -8,16 +8,11 @@ fn sentence(pin: Pin) -> Text {
   "{bench.dig.name_of(pin.earlier)} before {bench.dig.name_of(pin.later)}"
 }
 
-// Returns the reason if it can't.
+// Returns the reason if it's refused.
 fn try_to_pin(pin: Pin) -> Text? {
   if pin.earlier == pin.later { return "Choose two different pits." }
   if bench.dig.pins.has(pin) { return "That pair is already pinned." }
-
-  if not bench.pin(pin, "You pinned {sentence(pin)}") {
-    return "Your pins already put {sentence(Pin { earlier: pin.later, later: pin.earlier })}."
-  }
-
-  none
+  bench.pin(pin, "You pinned {sentence(pin)}").refusal
 }
 
 fn unpin(pin: Pin) { bench.unpin(pin, "You unpinned {sentence(pin)}") }
