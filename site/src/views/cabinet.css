@@ -35,9 +35,6 @@
 .shelves :global(.sortable-row.lifted) { background: #34464599; box-shadow: 0 8px 20px #000a }
 .shelves :global(.sortable-handle) { z-index: 2; width: 32px; min-width: 0; margin: 0 -32px 0 0 }
 
-/* The page passes these announcements on, since the list never hears that a drop was refused. */
-.shelves :global(.sortable-news) { display: none }
-
 .spindles {
   position: absolute;
   left: var(--names);

@@ -10,6 +10,7 @@ import ./dating { EndLabel, Threads }
 import ./pottery { Pot, clay }
 import ./shelf { Shelf }
 import ./swap_mark { SwapMark }
+import ./widget_reports { ListReport, list_report }
 
 const list_label = "Pits, from the top shelf down"
 
@@ -17,23 +18,12 @@ pub view Cabinet() {
   var width = 700.0
   live layout = Chart(bench.shelved, bench.dig.styles.size, @width)
   live board = sortable.board([bench.shelved], pit => pit.id, pit => pit.name, on.move: drop(value))
-
-  // The list announces every drop as made. So its words are passed on to a screen reader from here,
-  // unless they tell of a drop that wasn't.
-  var announcement = ""
-  var refusal: Text? = none
-
-  fn relay_announcements(element: HTMLElement) {
-    news = element.query_selector(".sortable-news") else panic("the list has a live region")
-    MutationObserver(_ => {
-      @announcement = news.text_content
-      if @is_dragging { @refusal = none }
-    }).observe(news, character_data: true, child_list: true, subtree: true)
-  }
+  live report = list_report(@board, list_label)
 
   fn drop(move: sortable.Move<PitId>) {
     name = bench.dig.name_of(move.id)
-    @refusal = if sorting.move_by_hand(move).is_made { none } else { not_moved(name) }
+    outcome = sorting.move_by_hand(move)
+    @report.note_drop(name, outcome.is_made)
   }
 
   // These follow a drag, so the spindles and marks show what a drop would do.
@@ -80,7 +70,7 @@ pub view Cabinet() {
       </div>
       <div class="styles" on.mount={measure(element)}><Headings layout={@layout}/></div>
     </div>
-    <div class="shelves" on.mount={relay_announcements(element)}>
+    <div class="shelves" on.mount={@report.listen(element)}>
       <Spindles pits={@shown} layout={@layout}/>
       <sortable.Column board={@board} index={0} label={list_label}>
         view row(pit) {
@@ -98,7 +88,7 @@ pub view Cabinet() {
           />
         }
       </sortable.Column>
-      <p class="sr-only" aria-live="assertive" aria-atomic="true">{@refusal else @announcement}</p>
+      <ListReport report={@report}/>
       <Threads order={@shown.map(pit => pit.id)}/>
     </div>
     <div class="rail">
@@ -113,12 +103,6 @@ pub view Cabinet() {
 fn after_move(take pits: List<Pit>, planned: sortable.Move<PitId>?) -> List<Pit> {
   if planned is some(move) { move.apply(edit pits, pit => pit.id) }
   pits
-}
-
-// The bench may have followed another tab, which has moved the pit or taken it off the shelves.
-fn not_moved(name: Str) -> Text {
-  at = bench.shelved.find_where(pit => pit.name == name) else return "{name} wasn't moved."
-  "{name} wasn't moved, and is {at + 1} of {bench.shelved.size} in {list_label}."
 }
 
 fn pits_in_leeway(id: PitId?) -> List<PitId> {

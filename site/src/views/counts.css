@@ -13,9 +13,6 @@
   -webkit-line-clamp: 2;
 }
 
-/* The page draws this line itself, since the grid never hears that a change was refused. */
-.panel :global(.data-grid + .grid-news) { display: none }
-
 .scroll-hint { display: flex; align-items: center; justify-self: end; gap: 6px; margin: 0; color: var(--primary-text); font-weight: 600 }
 .style-fields { display: grid; grid-template-columns: repeat(auto-fill, minmax(210px, 1fr)); gap: 8px 18px }
 .style-field { display: flex; align-items: center; gap: 4px }

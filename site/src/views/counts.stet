@@ -10,6 +10,7 @@ import ../rules/finds { Style }
 import ../rules/pasting
 import ./count_rows { Row, field_of }
 import ./pottery { Pot }
+import ./widget_reports { EditedCells, GridReport }
 
 pub view Counts() {
   <section class="panel" aria-label="Sherds in each pit">
@@ -63,9 +64,6 @@ fn columns_for(styles: [Style], room: Int) -> List<data_table.Column> {
   [name] + counts + [total, remove]
 }
 
-// These are the grid's own words.
-fn changed(count: Int) -> Text { "Changed {count.with_noun("cell", "cells")}" }
-
 // A press on a button in the grid makes the grid take the focus back. Left to itself, it would
 // scroll into view as it did so, and move the button from under the pointer.
 fn focus_in_place(grid_id: Str) {
@@ -84,19 +82,11 @@ view CountGrid() {
     on.open: Window.focus("remove-{value.id}"),
   )
 
-  // The grid reports what it last asked for as done, so that part of its line is put right.
-  var asked = ""
-  var done = ""
-  live report = if @cursor.news.strip_prefix(@asked) is some(rest) {
-    @done + rest
-  } else {
-    @cursor.news
-  }
+  var latest_edit: EditedCells? = none
 
   fn correct(edits: [grid.Edit<Row>]) {
     cells = edits.flat_map(edited => edited.after.corrections(edited.fields))
-    @asked = changed(cells.size)
-    @done = if entry.correct(cells) is some(count) { changed(count) } else { "Nothing was changed" }
+    @latest_edit = EditedCells { asked: cells.size, changed: entry.correct(cells) }
   }
 
   // Every dig numbers its pits alike, so a row may come to show another pit while it's being
@@ -191,7 +181,7 @@ view CountGrid() {
       }
     }
   </grid.Grid>
-  <p class="grid-news" role="status">{@report}</p>
+  <GridReport news={@cursor.news} latest={@latest_edit}/>
 }
 
 view StyleField(style: Style) {
