@@ -7,6 +7,7 @@ import ../rules/finds { Pit, PitId, column }
 import ../rules/leeway
 import ../sorting
 import ./dating { EndLabel, Threads }
+import ./lighting { lit_leeway }
 import ./pottery { Pot, clay }
 import ./shelf { Shelf }
 import ./swap_mark { SwapMark }
@@ -17,6 +18,11 @@ const list_label = "Pits, from the top shelf down"
 pub view Cabinet() {
   var width = 700.0
   live layout = Chart(bench.shelved, bench.dig.styles.size, @width)
+
+  fn measure(element: HTMLElement) {
+    ResizeObserver(_ => @width = element.get_bounding_client_rect().width).observe(element)
+  }
+
   live board = sortable.board([bench.shelved], pit => pit.id, pit => pit.name, on.move: drop(value))
   live report = list_report(@board, list_label)
 
@@ -31,36 +37,13 @@ pub view Cabinet() {
   live marks = leeway.marks(@shown, bench.dig.styles.size, bench.dig.pins)
   live is_dragging = @board.holding is not none
 
-  // These are the labels under the pointer and with the focus. The latest has its leeway lit.
-  var pointed: PitId? = none
-  var focused: PitId? = none
-  live lit = pits_in_leeway(if @pointed is none { @focused } else { @pointed })
-
-  fn note_pointer(id: PitId, is_over: Bool) {
-    @pointed = if is_over { id } else { none }
-  }
-
-  fn note_focus(id: PitId, has_focus: Bool) {
-    if has_focus { (@focused, @pointed) = (some(id), none) } else { @focused = none }
-  }
-
-  // A label that's removed doesn't say that it has lost either.
-  task forget_labels {
-    restart on bench.order
-
-    if @pointed is some(id) and not bench.order.has(id) { @pointed = none }
-    if @focused is some(id) and not bench.order.has(id) { @focused = none }
-  }
-
   task pause_for_drag {
     run while @is_dragging
 
     bench.set_sorting(false)
   }
 
-  fn measure(element: HTMLElement) {
-    ResizeObserver(_ => @width = element.get_bounding_client_rect().width).observe(element)
-  }
+  live lit = lit_leeway()
 
   <div class="cabinet dark" style.--shelf-height="{shelf_height}px">
     <div class="rail">
@@ -82,9 +65,9 @@ pub view Cabinet() {
             swaps_with={swaps_with}
             layout={@layout}
             is_dragging={@is_dragging}
-            is_lit={@lit.has(pit.id)}
-            on.point={note_pointer(pit.id, value)}
-            on.focus={note_focus(pit.id, value)}
+            is_lit={@lit.pits.has(pit.id)}
+            on.point={@lit.note_pointer(pit.id, value)}
+            on.focus={@lit.note_focus(pit.id, value)}
           />
         }
       </sortable.Column>
@@ -103,12 +86,6 @@ pub view Cabinet() {
 fn after_move(take pits: List<Pit>, planned: sortable.Move<PitId>?) -> List<Pit> {
   if planned is some(move) { move.apply(edit pits, pit => pit.id) }
   pits
-}
-
-fn pits_in_leeway(id: PitId?) -> List<PitId> {
-  pit = id else return []
-  run = leeway.of(bench.dig, pit) else return []
-  bench.order[run.top..=run.bottom]
 }
 
 view Headings(layout: Chart) {

@@ -2,13 +2,13 @@
 import browser
 import icons { Icon }
 import extra/data_table
-import extra/data_table/clipboard_text
 import extra/data_table/grid
 import ../bench
 import ../entry
 import ../rules/finds { Style }
-import ../rules/pasting
+import ./arrows { arrow_keys }
 import ./count_rows { Row, field_of }
+import ./paste { paste_by_name }
 import ./pottery { Pot }
 import ./widget_reports { EditedCells, GridReport }
 
@@ -64,15 +64,18 @@ fn columns_for(styles: [Style], room: Int) -> List<data_table.Column> {
   [name] + counts + [total, remove]
 }
 
-// A press on a button in the grid makes the grid take the focus back. Left to itself, it would
-// scroll into view as it did so, and move the button from under the pointer.
-fn focus_in_place(grid_id: Str) {
-  if document.get_element_by_id(grid_id) is some(element) { element.focus(prevent_scroll: true) }
-}
-
 view CountGrid() {
   var room = Int.max_value()
   live columns = columns_for(bench.dig.styles, @room)
+
+  fn measure(element: HTMLElement) {
+    ResizeObserver(entries => {
+      for resized in entries {
+        @room = resized.content_rect.width.floor().to_int() else return
+      }
+    }).observe(element)
+  }
+
   live rows = bench.dig.pits.map(pit => Row(pit, bench.dig.styles))
   live table = data_table.table(@rows, row => "{row.id}", @columns, is_paged: false)
   live cursor = grid.cursor(
@@ -82,6 +85,8 @@ view CountGrid() {
     on.open: Window.focus("remove-{value.id}"),
   )
 
+  live paste = paste_by_name(@cursor)
+  live arrows = arrow_keys(@cursor)
   var latest_edit: EditedCells? = none
 
   fn correct(edits: [grid.Edit<Row>]) {
@@ -98,50 +103,6 @@ view CountGrid() {
     @cursor.cancel()
   }
 
-  fn measure(element: HTMLElement) {
-    ResizeObserver(entries => {
-      for resized in entries {
-        @room = resized.content_rect.width.floor().to_int() else return
-      }
-    }).observe(element)
-  }
-
-  // The grid pastes by position, so it's handed the rows in the table's order.
-  fn paste_by_name(event: ClipboardEvent) {
-    block = @cursor.block else return
-    pasted = clipboard_text.read(event.clipboard_data?.get_data("text/plain") else "")
-    if @cursor.editing is not none or block.left > 0 { return }
-    covered = @rows[block.top..min(block.top + pasted.size, @rows.size)].map(row => row.name)
-    matched = pasting.match_by_name(pasted, covered) else return
-    event.prevent_default()
-    event.stop_propagation()
-    @cursor.paste(TextEvent { text: clipboard_text.write(matched) })
-  }
-
-  var was_opened_by_typing = false
-
-  fn note_opening(is_typing: Bool) {
-    if @cursor.editing is none { @was_opened_by_typing = is_typing }
-  }
-
-  // The grid leaves every arrow key to an open cell's text field.
-  fn finish_by_arrow(event: KeyEvent) {
-    is_leaving = event.key is "ArrowUp" | "ArrowDown"
-      or (event.key is "ArrowLeft" | "ArrowRight" and @was_opened_by_typing)
-    if @cursor.editing is none or not is_leaving { return }
-    event.prevent_default()
-    if not @cursor.keep() { return }
-    Window.focus(@cursor.id)
-    _ = @cursor.press(KeyEvent { ..event, in_text_field: false, target_is_self: true })
-  }
-
-  // These listeners hear an event before the grid does.
-  fn listen(element: HTMLElement) {
-    element.on_paste(event => paste_by_name(event), capture: true)
-    element.on_keydown(event => note_opening(event.key is not "Enter" | "F2"), capture: true)
-    element.on_pointerdown(_ => note_opening(false), capture: true)
-  }
-
   // A scroll bar won't do for a sign, since many browsers hide theirs.
   if data_table.total_width(@columns) > @room {
     <p class="scroll-hint">
@@ -155,27 +116,16 @@ view CountGrid() {
     label="Counts of sherds"
     empty="There are no pits yet."
     style.max-height="70vh"
-    on.keydown={finish_by_arrow(event)}
+    on.keydown={@arrows.press(event)}
     on.mount={
       measure(element)
-      listen(element)
+      @paste.listen(element)
+      @arrows.listen(element)
     }
   >
     view cell(row, field) {
       if field == "actions" {
-        <button
-          id="remove-{row.id}"
-          class="ghost icon small"
-          tabindex="-1"
-          aria-label="Remove {row.name}"
-          on.mousedown={
-            event.prevent_default()
-            focus_in_place(@cursor.id)
-          }
-          on.click={entry.remove_pit(row.id)}
-        >
-          <Icon name={icons.trash_2}/>
-        </button>
+        <RemoveButton row={row} grid_id={@cursor.id}/>
       } else {
         "{@table.cell_text(row, field)}"
       }
@@ -184,10 +134,32 @@ view CountGrid() {
   <GridReport news={@cursor.news} latest={@latest_edit}/>
 }
 
+view RemoveButton(row: Row, grid_id: Str) {
+  <button
+    id="remove-{row.id}"
+    class="ghost icon small"
+    tabindex="-1"
+    aria-label="Remove {row.name}"
+    on.mousedown={
+      event.prevent_default()
+      focus_in_place(grid_id)
+    }
+    on.click={entry.remove_pit(row.id)}
+  >
+    <Icon name={icons.trash_2}/>
+  </button>
+}
+
+// A press on a button in the grid makes the grid take the focus back. Left to itself, it would
+// scroll into view as it did so, and move the button from under the pointer.
+fn focus_in_place(grid_id: Str) {
+  if document.get_element_by_id(grid_id) is some(element) { element.focus(prevent_scroll: true) }
+}
+
 view StyleField(style: Style) {
   var typed = style.name
 
-  // Likewise, the field may come to show another dig's style.
+  // The field may come to show another dig's style.
   task follow_name {
     restart on style.name
 

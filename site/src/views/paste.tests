@@ -71,6 +71,13 @@ test "a count that's corrected in her spreadsheet is all that changes, in one st
   expect table_of(tab) == before and tab.texts(css(".unshelved strong")) == ["Badger Sett"]
 }
 
+test "a paste by name takes in a pit and a style that were added since the table was drawn" {
+  tab = open_with_n_before_s()
+  for button in ["Add a pit", "Add a style"] { tab.click(button) }
+  paste(tab, "Pit 6,1,2,3,4 / N,5,6,7,8", row: 5)
+  expect table_of(tab).ends_with("O,60,35,5,0 / N,5,6,7,8 / Pit 6,1,2,3,4")
+}
+
 test "any other paste of a name that another pit has is refused, but new names go by position" {
   tab = open_with_n_before_s()
   paste(tab, first_order.replace("N,", "North,"))
