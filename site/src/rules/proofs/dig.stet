@@ -39,18 +39,6 @@ proof fn shelves_turn_too(pits: [Pit]) {
   if pits.size > 0 { shelves_turn_too(pits[1..]) }
 }
 
-spec fn exact_move(pits: [Pit], from: Int, to: Int) -> [Pit] {
-  require 0 <= from < pits.size and 0 <= to < pits.size
-
-  pits.without(from)[..to] + [pits[from]] + pits.without(from)[to..]
-}
-
-pub spec fn may_move(shelves: [Pit], from: Int, to: Int, clues: [Pin]) -> Bool {
-  require 0 <= from < shelves.size and 0 <= to < shelves.size
-
-  is_allowed(exact_move(shelves, from, to).map(pit => pit.id), clues)
-}
-
 spec fn climb_after(shelves: [Pit], from: Int, to: Int, style_count: Int) -> Int {
   require 0 <= from < shelves.size and 0 <= to < shelves.size
 
