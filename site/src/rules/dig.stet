@@ -42,12 +42,13 @@ pub fn Dig.pit(self, id: PitId) -> Pit? { @pits.first_where(pit => pit.id == id)
 
 pub fn Dig.name_of(self, id: PitId) -> Text { @pit(id)?.name else "A missing pit" }
 
-fn on_shelves(pits: [Pit]) -> List<Pit> { pits.filter(pit => pit.is_shelved()) }
+// The pits that are on the shelves, from the top down.
+pub spec fn on_shelves(pits: [Pit]) -> [Pit] { pits.filter(pit => pit.is_shelved()) }
 
 pub fn Dig.shelved(self) -> List<Pit> {
-  claim result == @pits.filter(pit => pit.is_shelved())
+  claim result == on_shelves(@pits)
 
-  on_shelves(@pits)
+  @pits.filter(pit => pit.is_shelved())
 }
 
 pub fn Dig.unshelved(self) -> List<Pit> { @pits.filter(pit => not pit.is_shelved()) }
@@ -69,9 +70,7 @@ spec fn is_on_shelves(pits: [Pit], id: PitId) -> Bool {
 }
 
 // The ids of the pits on the shelves, from the top down.
-pub spec fn shelf_order(pits: [Pit]) -> [PitId] {
-  pits.filter(pit => pit.is_shelved()).map(pit => pit.id)
-}
+pub spec fn shelf_order(pits: [Pit]) -> [PitId] { on_shelves(pits).map(pit => pit.id) }
 
 // The same pits, each with its name and all its counts, under the same styles.
 pub spec fn has_same_finds(a: Dig, b: Dig) -> Bool {

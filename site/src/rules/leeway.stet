@@ -1,5 +1,5 @@
 // Which pits could change places, for all that their sherds and the pins can tell.
-import ./dig { Dig, may_move }
+import ./dig { Dig, may_move, on_shelves }
 import ./finds { Pit, PitId }
 import ./margins { are_alike, is_alike }
 import ./pins { Pin, has_chain, place, precedes }
@@ -83,7 +83,7 @@ fn run_from(shelves: [Pit], row: Int, style_count: Size, pins: [Pin]) -> Run {
 
 // A pit's leeway, as rows of the dig's shelves.
 pub fn of(dig: Dig, id: PitId) -> Run? {
-  spec shelves = dig.pits.filter(pit => pit.is_shelved())
+  spec shelves = on_shelves(dig.pits)
   claim (result is none) == shelves.all(pit => pit.id != id)
   claim every row, pit in shelves {
     if pit.id == id and result is some(run) {

@@ -1,6 +1,6 @@
 // Writes out the sequence for a report, which runs from the bottom shelf up.
 import unicode
-import ./dig { Dig }
+import ./dig { Dig, on_shelves }
 import ./finds { Pit }
 import ./fit
 import ./leeway { could_swap }
@@ -12,7 +12,7 @@ pub fn write(title: Str, dig: Dig, verdict: Verdict, is_settled: Bool) -> Text {
 }
 
 fn lines(title: Str, dig: Dig, verdict: Verdict, is_settled: Bool) -> List<Text> {
-  spec rising = dig.pits.filter(pit => pit.is_shelved()).reversed()
+  spec rising = on_shelves(dig.pits).reversed()
   spec others = dig.pits.filter(pit => not pit.is_shelved())
 
   // Each pit has one line, and so has each pin, and there's none to spare.
@@ -72,7 +72,7 @@ spec fn is_numbered(line: Str, rising: [Pit], at: Int, dig: Dig, verdict: Verdic
 }
 
 fn numbered(dig: Dig, verdict: Verdict) -> List<Text> {
-  spec rising = dig.pits.filter(pit => pit.is_shelved()).reversed()
+  spec rising = on_shelves(dig.pits).reversed()
   claim result.size == rising.size
   claim every at, line in result { is_numbered(line, rising, at, dig, verdict) }
 

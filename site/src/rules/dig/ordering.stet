@@ -27,7 +27,7 @@ pub fn Dig.arranged(self, order: [PitId]) -> Dig {
 
 // It has less climb, and a figure that's no lower.
 pub spec fn fits_better(now: Dig, was: Dig) -> Bool {
-  (a, b) = (now.pits.filter(pit => pit.is_shelved()), was.pits.filter(pit => pit.is_shelved()))
+  (a, b) = (on_shelves(now.pits), on_shelves(was.pits))
   fit.all_rises(a, now.styles.size) < fit.all_rises(b, was.styles.size)
     and fit.exact_score(a, now.styles.size) >= fit.exact_score(b, was.styles.size)
 }

@@ -22,7 +22,7 @@ pub fn Dig.set_aside(edit self, id: PitId) {
 }
 
 spec fn other_shelves(pits: [Pit], id: PitId) -> [Pit] {
-  pits.filter(pit => pit.is_shelved()).filter(pit => pit.id != id)
+  on_shelves(pits).filter(pit => pit.id != id)
 }
 
 // That one pit is no longer set aside. No count or pin differs, and the other shelves keep their
@@ -36,7 +36,7 @@ pub spec fn is_put_back(now: Dig, was: Dig, id: PitId) -> Bool {
 
 // No other place that the pins allow for this pit would leave the shelves with less climb.
 pub spec fn is_best_placed(dig: Dig, id: PitId) -> Bool {
-  (shelves, others) = (dig.pits.filter(pit => pit.is_shelved()), other_shelves(dig.pits, id))
+  (shelves, others) = (on_shelves(dig.pits), other_shelves(dig.pits, id))
   every pit in shelves {
     pit.id != id or every at in 0..=others.size {
       tried = others[..at] + [pit] + others[at..]
@@ -63,10 +63,10 @@ pub fn Dig.put_back(edit self, id: PitId) {
 }
 
 fn Dig.move_shelf(edit self, from: Int, to: Int) {
-  spec was = (old @pits).filter(pit => pit.is_shelved())
+  spec was = on_shelves(old @pits)
   proved require 0 <= from < was.size and 0 <= to < was.size and may_move(was, from, to, @pins)
   claim has_same_finds(self, old self) and identical(@pins, old @pins)
-  claim @pits.filter(pit => pit.is_shelved()) == exact_move(was, from, to)
+  claim on_shelves(@pits) == exact_move(was, from, to)
   claim other_shelves(@pits, was[from].id) == other_shelves(old @pits, was[from].id)
 
   // Arranging would also move the rows of the pits that are off the shelves.
@@ -88,7 +88,7 @@ fn moved(pits: [Pit], from: Int, to: Int) -> List<Pit> {
 // Where the pit on this row of the shelves should go. A tie goes to its old place, or else to the
 // highest.
 fn Dig.best_place(self, row: Int, old_shelves: [PitId]) -> Int {
-  spec was = @pits.filter(pit => pit.is_shelved())
+  spec was = on_shelves(@pits)
   proved require 0 <= row < was.size
   claim 0 <= result < was.size and may_move(was, row, result, @pins)
   claim is_best_move(was, row, result, @pins, @styles.size)

@@ -11,10 +11,11 @@ proof fn shelves_are_as_asked(after: [Pit], before: [Pit], order: [PitId], clues
   require sinks_only_for_pins(after, order, clues) and is_allowed(order, clues)
   claim shelf_order(after) == order
 
-  shelved = after.filter(pit => pit.is_shelved())
+  shelved = on_shelves(after)
   prove is_permutation(order, shelf_order(after))
   pins.allowed_order_is_followed(after, order, clues)
   prove follows(shelved, order)
+  permutation_distinct(after, before, pit => pit.id)
   prove shelved.all_distinct(pit => pit.id)
   only_one_order(shelf_order(after), order)
 }
@@ -56,18 +57,17 @@ spec fn is_best_move(shelves: [Pit], from: Int, to: Int, clues: [Pin], style_cou
 }
 
 proof fn best_move_places_best(after: Dig, before: Dig, from: Int, to: Int) {
-  spec was = before.pits.filter(pit => pit.is_shelved())
+  spec was = on_shelves(before.pits)
 
   require 0 <= from < was.size and 0 <= to < was.size
   require is_best_move(was, from, to, after.pins, after.styles.size)
-  require after.pits.filter(pit => pit.is_shelved()) == exact_move(was, from, to)
+  require on_shelves(after.pits) == exact_move(was, from, to)
   require other_shelves(after.pits, was[from].id) == other_shelves(before.pits, was[from].id)
 
   claim is_best_placed(after, was[from].id)
 
   only_one_goes(was, from)
-  (now, others) =
-    (after.pits.filter(pit => pit.is_shelved()), other_shelves(after.pits, was[from].id))
+  (now, others) = (on_shelves(after.pits), other_shelves(after.pits, was[from].id))
   prove every pit in now { pit.id != was[from].id or identical(pit, was[from]) }
   prove every at in 0..=others.size {
     identical(others[..at] + [was[from]] + others[at..], exact_move(was, from, at))
@@ -82,17 +82,17 @@ proof fn standing_leaves_others(pits: [Pit], id: PitId, is_aside: Bool) {
 
 // If the shelves' ids are those of a move, then that pit has moved and no other has.
 proof fn moves_one_shelf(after: [Pit], before: [Pit], from: Int, to: Int) {
-  spec was = before.filter(pit => pit.is_shelved())
+  spec was = on_shelves(before)
 
   require is_permutation(after, before) and has_distinct_ids(before)
   require 0 <= from < was.size and 0 <= to < was.size
   require shelf_order(after) == exact_move(was, from, to).map(pit => pit.id)
 
-  claim after.filter(pit => pit.is_shelved()) == exact_move(was, from, to)
+  claim on_shelves(after) == exact_move(was, from, to)
   claim other_shelves(after, was[from].id) == was.without(from)
   claim other_shelves(before, was[from].id) == was.without(from)
 
-  (now, wanted) = (after.filter(pit => pit.is_shelved()), exact_move(was, from, to))
+  (now, wanted) = (on_shelves(after), exact_move(was, from, to))
   prove was.all_distinct(pit => pit.id)
   prove is_permutation(now, was) and is_permutation(wanted, was)
   only_one_goes(wanted, to)

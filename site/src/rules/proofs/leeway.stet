@@ -14,7 +14,7 @@ spec fn suits_chains(pits: [Pit], clues: [Pin]) -> Bool {
 }
 
 proof fn shelves_suit_chains(of_dig: Dig) {
-  spec shelves = of_dig.pits.filter(pit => pit.is_shelved())
+  spec shelves = on_shelves(of_dig.pits)
 
   claim suits_chains(shelves, of_dig.pins) and shelves.all_distinct(pit => pit.id)
 
