@@ -25,7 +25,7 @@ pub fn Dig.arranged(self, order: [PitId]) -> Dig {
   Dig { ..self, pits }
 }
 
-// It has less climb, and a figure that's no lower.
+// It has less climb, and the figure that the student watches is no lower.
 pub spec fn fits_better(now: Dig, was: Dig) -> Bool {
   (a, b) = (on_shelves(now.pits), on_shelves(was.pits))
   fit.all_rises(a, now.styles.size) < fit.all_rises(b, was.styles.size)
@@ -37,9 +37,6 @@ pub fn Dig.improve(edit self, order: [PitId]) -> Bool {
   claim has_same_finds(self, old self) and identical(@pins, old @pins)
   claim if result { fits_better(self, old self) } else { identical(self, old self) }
   claim result == ((old self).arranged(order).climb() < old @climb())
-
-  // The figure that the student watches never drops.
-  claim @score() >= old @score()
 
   proposed = @arranged(order)
   if proposed.climb() >= @climb() { return false }

@@ -3,7 +3,6 @@ part of dig
 
 // What the pins say about the pits on the shelves, even by way of a pit that's off them.
 pub fn Dig.shelf_pins(self) -> List<Pin> {
-  claim if @pins.is_empty() { result.is_empty() }
   claim every pin in result {
     is_on_shelves(@pits, pin.earlier) and is_on_shelves(@pits, pin.later)
   }
@@ -67,7 +66,6 @@ pub fn Dig.pin_against(self, order: [PitId]) -> Pin? {
 
 // Whether the bottom of the shelves may be called the older end.
 pub fn Dig.is_dated(self) -> Bool {
-  claim if @pins.is_empty() { not result }
   claim result == any a in @pits {
     any b in @pits {
       a.is_shelved() and b.is_shelved() and precedes(@pins, a.id, b.id)

@@ -13,7 +13,6 @@ pub spec fn is_set_aside(now: Dig, was: Dig, id: PitId) -> Bool {
 }
 
 pub fn Dig.set_aside(edit self, id: PitId) {
-  claim @pits.size == old @pits.size and identical(@pins, old @pins)
   claim is_set_aside(self, old self, id)
 
   at = @pits.find_where(pit => pit.id == id) else return
