@@ -41,7 +41,7 @@ spec fn highest(shares: [Int]) -> Int {
   max(highest(shares[..shares.size - 1]), last)
 }
 
-pub spec fn exact_wobble(shares: [Int]) -> Int { rises(shares) - highest(shares) }
+pub spec fn exact_needless_climb(shares: [Int]) -> Int { rises(shares) - highest(shares) }
 
 pub spec fn all_rises(pits: [Pit], style_count: Int) -> Int {
   range_list(0, style_count).sum(style => rises(exact_column(pits, style)))
@@ -89,8 +89,8 @@ pub fn peak(shares: [Share]) -> Share {
 }
 
 // The climbing that a spindle wouldn't have needed.
-pub fn wobble(shares: [Share]) -> Int {
-  claim result == exact_wobble(shares)
+pub fn needless_climb(shares: [Share]) -> Int {
+  claim result == exact_needless_climb(shares)
 
   climb(shares) - peak(shares)
 }

@@ -4,9 +4,9 @@ fn pits_of(rows: [List<Count>]) -> List<Pit> {
   List.filled_by(rows.size, id => Pit { id, name: "{id}", counts: rows[id] })
 }
 
-expect wobble([0, 10, 40, 40, 5]) == 0
-expect wobble([40, 10, 25]) == 15
-expect wobble([]) == 0
+expect needless_climb([0, 10, 40, 40, 5]) == 0
+expect needless_climb([40, 10, 25]) == 15
+expect needless_climb([]) == 0
 expect score([], 3) == perfect
 
 test "the fit goes by shares, however large the pits are" {

@@ -1,11 +1,15 @@
 // Finds the pits that spoil the spindles, and judges whether chance could be to blame.
+//
+// A pit is tried by leaving it out. What that *saves* is always needless climbing, in hundredths of
+// a percentage point.
 import ./finds { Pit, PitId, Share, column, exact_column, whole }
 import ./fit
 import ./margins { margin }
 
 part proofs/misfits
 
-// Chance alone seldom makes a fair-sized pit add more wobble than this.
+// A pit is a misfit if leaving it out saves more than this, however many sherds it has. Chance is
+// allowed for afterwards, by its margin.
 pub const tolerance = whole / 10
 
 pub data Misfit {
@@ -20,88 +24,99 @@ pub data Misfit {
 
 pub data Verdict { loose: List<Misfit> = [], may_be_chance: List<Misfit> = [] }
 
-// The needless climbing that's saved by leaving out the pits from `start` up to `end`.
-spec fn saving(pits: [Pit], style_count: Size, start: Int, end: Int) -> Int {
-  require 0 <= start <= end <= pits.size
+// The neighboring pits from row `start` up to row `end`, which are left out together.
+data Span { start: Int, end: Int }
 
-  range_list(0, style_count).sum(style => exact_relief(exact_column(pits, style), start, end))
+fn Span.size(self) -> Int { @end - @start }
+
+fn Span.lies_within(self, row_count: Int) -> Bool { 0 <= @start <= @end <= row_count }
+
+fn Span.has(self, row: Int) -> Bool { @start <= row < @end }
+
+// What leaving out a span saves in one style's column.
+spec fn exact_saved_in_column(shares: [Int], span: Span) -> Int {
+  require span.lies_within(shares.size)
+
+  fit.exact_needless_climb(shares)
+    - fit.exact_needless_climb(shares[..span.start] + shares[span.end..])
 }
 
-spec fn exact_relief(shares: [Int], start: Int, end: Int) -> Int {
-  require 0 <= start <= end <= shares.size
+// What it saves in all the columns together.
+spec fn saved_in_all(pits: [Pit], style_count: Size, span: Span) -> Int {
+  require span.lies_within(pits.size)
 
-  fit.exact_wobble(shares) - fit.exact_wobble(shares[..start] + shares[end..])
+  range_list(0, style_count).sum(style => exact_saved_in_column(exact_column(pits, style), span))
 }
 
-// What leaving out the pit at `at` saves in one style, with the rest of its run already out.
-spec fn harm(pits: [Pit], style: Int, start: Int, end: Int, at: Int) -> Int {
-  require 0 <= start <= at < end <= pits.size
+// What leaving out just one of its rows saves in a column, once its partner is already out.
+spec fn saved_after_partner(shares: [Int], span: Span, row: Int) -> Int {
+  require span.lies_within(shares.size) and span.has(row)
 
-  shares = exact_column(pits, style)
-  fit.exact_wobble(shares[..start] + [shares[at]] + shares[end..])
-    - fit.exact_wobble(shares[..start] + shares[end..])
+  (above, below) = (shares[..span.start], shares[span.end..])
+  fit.exact_needless_climb(above + [shares[row]] + below) - fit.exact_needless_climb(above + below)
 }
 
-// It does harm to this style. It does no more to any other, and less to each that's further left.
-spec fn spoils_most(
-  style: Int,
-  pits: [Pit],
-  style_count: Size,
-  start: Int,
-  end: Int,
-  at: Int,
-) -> Bool {
-  require 0 <= start <= at < end <= pits.size
-
-  most = harm(pits, style, start, end, at)
-  0 <= style < style_count and most > 0 and every other in 0..style_count {
-    harm(pits, other, start, end, at) <= most - if other < style { 1 } else { 0 }
-  }
-}
-
-// Whether this pit, or these neighbors, would save more than the tolerance each.
-spec fn fits_badly(pits: [Pit], style_count: Size, start: Int, length: Int) -> Bool {
-  0 <= start
-    and 1 <= length <= 2
-    and start + length <= pits.size
-    and saving(pits, style_count, start, start + length) > tolerance * length
+// Whether it's one pit, or two, that would save more than the tolerance each.
+spec fn fits_badly(pits: [Pit], style_count: Size, span: Span) -> Bool {
+  span.lies_within(pits.size)
+    and 1 <= span.size() <= 2
+    and saved_in_all(pits, style_count, span) > tolerance * span.size()
 }
 
 spec fn is_snug(pits: [Pit], style_count: Size) -> Bool {
-  every at in 0..pits.size {
-    not fits_badly(pits, style_count, at, 1) and not fits_badly(pits, style_count, at, 2)
+  every start in 0..pits.size {
+    not fits_badly(pits, style_count, Span { start, end: start + 1 })
+      and not fits_badly(pits, style_count, Span { start, end: start + 2 })
   }
 }
 
-spec fn others(pits: [Pit], loose: [Misfit]) -> [Pit] {
-  pits.filter(pit => not loose.any(misfit => misfit.id == pit.id))
+// For each style, what the pit on this row of the span is to blame for.
+spec fn blame_by_style(pits: [Pit], style_count: Size, span: Span, row: Int) -> [Int] {
+  require span.lies_within(pits.size) and span.has(row)
+
+  range_list(0, style_count).map(style => saved_after_partner(exact_column(pits, style), span, row))
 }
 
-// It's one of a run of these pits that fits badly, and has that run's saving, its own margin and
+// There's some blame for this style. There's no more for any other, and less for each that's
+// further left.
+spec fn is_most_spoiled(style: Int, blame: [Int]) -> Bool {
+  0 <= style < blame.size and blame[style] > 0 and every other in 0..blame.size {
+    blame[other] <= blame[style] - if other < style { 1 } else { 0 }
+  }
+}
+
+// These are the pits of a span that fits badly. Each has what the span saves, its own margin and
 // the style that it spoils most.
-spec fn is_found_among(misfit: Misfit, pits: [Pit], style_count: Size) -> Bool {
-  opaque
-
+spec fn are_to_blame(misfits: [Misfit], pits: [Pit], style_count: Size) -> Bool {
   any start in 0..pits.size {
-    fits_badly(pits, style_count, start, misfit.shared_by)
-      and misfit.saved == saving(pits, style_count, start, start + misfit.shared_by)
-      and any at in start..start + misfit.shared_by {
-        misfit.id == pits[at].id
-          and pits[at].is_shelved()
-          and misfit.margin == margin(pits[at])
-          and spoils_most(misfit.style, pits, style_count, start, start + misfit.shared_by, at)
-      }
+    span = Span { start, end: start + misfits.size }
+    fits_badly(pits, style_count, span) and every at, misfit in misfits {
+      misfit.id == pits[start + at].id
+        and misfit.saved == saved_in_all(pits, style_count, span)
+        and misfit.shared_by == misfits.size
+        and pits[start + at].is_shelved()
+        and misfit.margin == margin(pits[start + at])
+        and is_most_spoiled(misfit.style, blame_by_style(pits, style_count, span, start + at))
+    }
   }
 }
 
-// What each saved is what it saved then, with the worse ones already left out.
+spec fn without_misfits(pits: [Pit], misfits: [Misfit]) -> [Pit] {
+  pits.filter(pit => not misfits.any(misfit => misfit.id == pit.id))
+}
+
+// Each is to blame, alone or with its partner, once those that were found earlier are left out.
 spec fn are_found_in_turn(found: [Misfit], shelved: [Pit], style_count: Size) -> Bool {
   opaque
 
   every at, misfit in found {
-    any worse in 0..=at {
-      at < worse + misfit.shared_by
-        and is_found_among(misfit, others(shelved, found[..worse]), style_count)
+    any earlier in 0..=at {
+      at < earlier + misfit.shared_by <= found.size
+        and are_to_blame(
+          found[earlier..earlier + misfit.shared_by],
+          without_misfits(shelved, found[..earlier]),
+          style_count,
+        )
     }
   }
 }
@@ -111,14 +126,14 @@ spec fn are_found_in_turn(found: [Misfit], shelved: [Pit], style_count: Size) ->
 pub fn find(shelved: [Pit], style_count: Size) -> List<Misfit> {
   require shelved.all(pit => pit.is_shelved())
   claim result.is_empty() == is_snug(shelved, style_count)
-  claim is_snug(others(shelved, result), style_count)
+  claim is_snug(without_misfits(shelved, result), style_count)
 
   claim are_found_in_turn(result, shelved, style_count)
   claim if shelved.all_distinct(pit => pit.id) { result.all_distinct(misfit => misfit.id) }
 
   var found = List<Misfit>(), remaining: List<Pit> = shelved
   while worst_of(remaining, style_count) is some(worst) {
-    invariant remaining == others(shelved, found)
+    invariant remaining == without_misfits(shelved, found)
     invariant found.is_empty() or not is_snug(shelved, style_count)
 
     proof found_next(shelved, found, worst, style_count)
@@ -153,97 +168,88 @@ pub fn judge(found: [Misfit]) -> Verdict {
   verdict
 }
 
-spec fn are_to_blame(loose: [Misfit], pits: [Pit], style_count: Size) -> Bool {
-  any start in 0..pits.size {
-    fits_badly(pits, style_count, start, loose.size) and every at, misfit in loose {
-      misfit.id == pits[start + at].id
-        and misfit.saved == saving(pits, style_count, start, start + loose.size)
-        and misfit.shared_by == loose.size
-        and pits[start + at].is_shelved()
-        and misfit.margin == margin(pits[start + at])
-        and spoils_most(misfit.style, pits, style_count, start, start + loose.size, start + at)
-    }
-  }
-}
-
 // The worst misfit, or the two neighbors that share the blame.
 fn worst_of(pits: [Pit], style_count: Size) -> List<Misfit>? {
   require pits.all(pit => pit.is_shelved())
   claim (result is none) == is_snug(pits, style_count)
-  claim if result is some(loose) { are_to_blame(loose, pits, style_count) }
+  claim if result is some(misfits) { are_to_blame(misfits, pits, style_count) }
 
-  Run { start, length, saved } = try worst_run(pits, style_count)
-  proof does_harm(pits, style_count, start, length, start)
-  proof does_harm(pits, style_count, start, length, start + length - 1)
-  List.filled_by(length, at => Misfit {
-    id: pits[start + at].id,
+  Suspect { span, saved } = try worst_suspect(pits, style_count)
+  proof has_some_blame(pits, style_count, span, span.start)
+  proof has_some_blame(pits, style_count, span, span.end - 1)
+  List.filled_by(Size(span.size()), at => Misfit {
+    id: pits[span.start + at].id,
     saved,
-    shared_by: length,
-    margin: margin(pits[start + at]),
-    style: most_spoiled(pits, style_count, start, start + length, start + at),
+    shared_by: span.size(),
+    margin: margin(pits[span.start + at]),
+    style: most_spoiled(pits, style_count, span, span.start + at),
   })
 }
 
-data Run { start: Size, length: Size, saved: Int }
+data Suspect { span: Span, saved: Int }
 
-// The pit whose removal would take away the most wobble, if that's over the tolerance. Two bad pits
-// can hide each other, so neighbors are tried in pairs too.
-fn worst_run(pits: [Pit], style_count: Size) -> Run? {
+// No pit saves more alone than this span does for each of its own.
+spec fn outweighs_each_pit(pits: [Pit], style_count: Size, span: Span) -> Bool {
+  span.lies_within(pits.size) and every start in 0..pits.size {
+    saved_in_all(pits, style_count, Span { start, end: start + 1 }) * span.size()
+      <= saved_in_all(pits, style_count, span)
+  }
+}
+
+// The span that saves most for each of its pits, if that's over the tolerance. Two bad pits can
+// hide each other, so neighbors are tried in pairs too.
+fn worst_suspect(pits: [Pit], style_count: Size) -> Suspect? {
   claim (result is none) == is_snug(pits, style_count)
-  claim if result is some(run) {
-    fits_badly(pits, style_count, run.start, run.length)
-      and run.saved == saving(pits, style_count, run.start, run.start + run.length)
+  claim if result is some(worst) {
+    fits_badly(pits, style_count, worst.span)
+      and worst.saved == saved_in_all(pits, style_count, worst.span)
   }
 
-  // Neither of two neighbors saves over half of that alone, so each does harm without the other.
-  claim if result is some(run) {
-    every at in 0..pits.size {
-      saving(pits, style_count, at, at + 1) * run.length <= run.saved
-    }
-  }
+  // So neither of two neighbors saves over half of that alone, and each has some of the blame.
+  claim if result is some(worst) { outweighs_each_pit(pits, style_count, worst.span) }
 
   columns = List.filled_by(style_count, style => column(pits, style))
-  var worst: Run? = none, most = 2 * tolerance
-  for length in reverse 1..3 {
+  var worst: Suspect? = none, most = 2 * tolerance
+  for size in reverse 1..3 {
     invariant is_sound(worst, most, pits, style_count)
 
-    // Every run of this length has now been weighed.
-    invariant is_most_so_far(most, pits, style_count, length - 1, 0)
+    // Every span of this size has now been weighed.
+    invariant is_most_so_far(most, pits, style_count, size - 1, 0)
 
-    for start in 0..pits.size - length + 1 {
-      invariant is_most_so_far(most, pits, style_count, length, start)
+    for start in 0..pits.size - size + 1 {
+      invariant is_most_so_far(most, pits, style_count, size, start)
 
-      saved = columns.map(shares => relief(shares, start, start + length)).sum()
-      prove saved == saving(pits, style_count, start, start + length)
+      span = Span { start, end: start + size }
+      saved = columns.map(shares => saved_in_column(shares, span)).sum()
+      prove saved == saved_in_all(pits, style_count, span)
 
       // Halving what a pair saves would round it down, so a single pit's is doubled instead.
-      weight = if length == 1 { 2 * saved } else { saved }
-      if weight > most { (worst, most) = (some(Run { start, length, saved }), weight) }
+      weight = if size == 1 { 2 * saved } else { saved }
+      if weight > most { (worst, most) = (some(Suspect { span, saved }), weight) }
     }
   }
 
   worst
 }
 
-// The style whose wobble falls most without the pit at `at`, once the rest of its run is out.
-fn most_spoiled(pits: [Pit], style_count: Size, start: Int, end: Int, at: Int) -> Int {
-  require 0 <= start <= at < end <= pits.size
-  claim if any style in 0..style_count { harm(pits, style, start, end, at) > 0 } {
-    spoils_most(result, pits, style_count, start, end, at)
-  }
+// The style in which leaving out this row saves most, once its partner is already out.
+fn most_spoiled(pits: [Pit], style_count: Size, span: Span, row: Int) -> Int {
+  require span.lies_within(pits.size) and span.has(row)
+  spec exact_blame = blame_by_style(pits, style_count, span, row)
+  claim if any amount in exact_blame { amount > 0 } { is_most_spoiled(result, exact_blame) }
 
-  harms = List.filled_by(style_count, style => {
+  alone = Span { start: span.start, end: span.start + 1 }
+  blame = List.filled_by(style_count, style => {
     shares = column(pits, style)
-    relief(shares[..start] + [shares[at]] + shares[end..], start, start + 1)
+    saved_in_column(shares[..span.start] + [shares[row]] + shares[span.end..], alone)
   })
 
-  harms.find(harms.max() else 0) else panic("a misfit has some style")
+  blame.find(blame.max() else 0) else panic("a misfit has some style")
 }
 
-// How much less a column would wobble without the shares from `start` up to `end`.
-fn relief(shares: [Share], start: Int, end: Int) -> Int {
-  require 0 <= start <= end <= shares.size
-  claim result == exact_relief(shares, start, end)
+fn saved_in_column(shares: [Share], span: Span) -> Int {
+  require span.lies_within(shares.size)
+  claim result == exact_saved_in_column(shares, span)
 
-  fit.wobble(shares) - fit.wobble(shares[..start] + shares[end..])
+  fit.needless_climb(shares) - fit.needless_climb(shares[..span.start] + shares[span.end..])
 }

@@ -17,7 +17,7 @@ test "a pit with a style out of its time is a misfit, and its neighbors aren't" 
   expect found == [Misfit { id: 1, saved: 3000, shared_by: 1, margin: 1500, style: 2 }]
 }
 
-test "ten points of wobble are tolerated, and twelve aren't" {
+test "ten points of needless climbing are tolerated, and twelve aren't" {
   expect misfits_of([[80, 20], [50, 50], [50, 50], [55, 45], [10, 90]]).is_empty()
   found = misfits_of([[80, 20], [50, 50], [50, 50], [56, 44], [10, 90]])
   expect found == [Misfit { id: 3, saved: 1200, shared_by: 1, margin: 1500, style: 0 }]

@@ -1,74 +1,87 @@
 part of misfits
 
-spec fn is_sound(worst: Run?, most: Int, pits: [Pit], style_count: Size) -> Bool {
-  run = worst else return most == 2 * tolerance
-  fits_badly(pits, style_count, run.start, run.length)
-    and run.saved == saving(pits, style_count, run.start, run.start + run.length)
-    and most == if run.length == 1 { 2 * run.saved } else { run.saved }
+spec fn is_sound(worst: Suspect?, most: Int, pits: [Pit], style_count: Size) -> Bool {
+  Suspect { span, saved } = worst else return most == 2 * tolerance
+  fits_badly(pits, style_count, span)
+    and saved == saved_in_all(pits, style_count, span)
+    and most == if span.size() == 1 { 2 * saved } else { saved }
 }
 
-// No longer run outweighs `most`, and nor does one of this length that starts above `start`.
-spec fn is_most_so_far(most: Int, pits: [Pit], style_count: Size, length: Int, start: Int) -> Bool {
-  singles = every at in 0..pits.size {
-    if length < 1 or length == 1 and at < start {
-      2 * saving(pits, style_count, at, at + 1) <= most
+// No longer span outweighs `most`, and nor does one of this size that starts above `next`.
+spec fn is_most_so_far(most: Int, pits: [Pit], style_count: Size, size: Int, next: Int) -> Bool {
+  singles = every start in 0..pits.size {
+    if size < 1 or size == 1 and start < next {
+      2 * saved_in_all(pits, style_count, Span { start, end: start + 1 }) <= most
     }
   }
 
-  pairs = every at in 0..pits.size - 1 {
-    if length < 2 or at < start { saving(pits, style_count, at, at + 2) <= most }
+  pairs = every start in 0..pits.size - 1 {
+    if size < 2 or start < next {
+      saved_in_all(pits, style_count, Span { start, end: start + 2 }) <= most
+    }
   }
 
   singles and pairs
 }
 
-// If it did no harm, its partner would save all that the two do together.
-proof fn does_harm(pits: [Pit], style_count: Size, start: Int, length: Int, at: Int) {
-  require fits_badly(pits, style_count, start, length) and start <= at < start + length
-  require every one in 0..pits.size {
-    saving(pits, style_count, one, one + 1) * length
-      <= saving(pits, style_count, start, start + length)
+// If it had none, its partner would save all that the two do together.
+proof fn has_some_blame(pits: [Pit], style_count: Size, span: Span, row: Int) {
+  require fits_badly(pits, style_count, span) and span.has(row)
+  require outweighs_each_pit(pits, style_count, span)
+
+  claim any amount in blame_by_style(pits, style_count, span, row) { amount > 0 }
+
+  partner = if row == span.start {
+    Span { ..span, start: row + 1 }
+  } else {
+    Span { ..span, end: row }
   }
 
-  claim any style in 0..style_count { harm(pits, style, start, start + length, at) > 0 }
-
-  end = start + length
-  (from, to) = if at == start { (start + 1, end) } else { (start, at) }
   prove every style in 0..style_count {
     shares = exact_column(pits, style)
-    identical(shares[..start] + [shares[at]] + shares[end..], shares[..from] + shares[to..])
+    identical(
+      shares[..span.start] + [shares[row]] + shares[span.end..],
+      shares[..partner.start] + shares[partner.end..],
+    )
   }
 
   prove every style in 0..style_count {
-    harm(pits, style, start, end, at)
-      == exact_relief(exact_column(pits, style), start, end)
-        - exact_relief(exact_column(pits, style), from, to)
+    shares = exact_column(pits, style)
+    saved_after_partner(shares, span, row)
+      == exact_saved_in_column(shares, span) - exact_saved_in_column(shares, partner)
   }
 
-  prove saving(pits, style_count, from, to) < saving(pits, style_count, start, end)
+  prove saved_in_all(pits, style_count, partner) < saved_in_all(pits, style_count, span)
+  prove any style in 0..style_count {
+    saved_after_partner(exact_column(pits, style), span, row) > 0
+  }
 }
 
 proof fn left_out_in_turn(pits: [Pit], first: [Misfit], second: [Misfit]) {
-  claim others(others(pits, first), second) == others(pits, first + second)
+  claim without_misfits(without_misfits(pits, first), second)
+    == without_misfits(pits, first + second)
 
   if pits.size > 0 { left_out_in_turn(pits[..pits.size - 1], first, second) }
 }
 
 proof fn found_next(pits: [Pit], first: [Misfit], second: [Misfit], style_count: Size) {
+  require pits.size <= Size.max_items()
   require are_found_in_turn(first, pits, style_count)
-  require are_to_blame(second, others(pits, first), style_count)
+  require are_to_blame(second, without_misfits(pits, first), style_count)
   claim are_found_in_turn(first + second, pits, style_count)
 
-  prove every misfit in second {
-    misfit.shared_by == second.size and is_found_among(misfit, others(pits, first), style_count)
+  prove every misfit in second { misfit.shared_by == second.size }
+  prove every to in 0..=first.size {
+    every from in 0..=to { identical((first + second)[from..to], first[from..to]) }
   }
 
-  prove every worse in 0..=first.size { identical((first + second)[..worse], first[..worse]) }
   prove identical((first + second)[..first.size], first)
+  prove identical((first + second)[first.size..first.size + second.size], second)
 }
 
 proof fn found_once(pits: [Pit], first: [Misfit], second: [Misfit], style_count: Size) {
+  require pits.size <= Size.max_items()
   require pits.all_distinct(pit => pit.id) and first.all_distinct(misfit => misfit.id)
-  require are_to_blame(second, others(pits, first), style_count)
+  require are_to_blame(second, without_misfits(pits, first), style_count)
   claim (first + second).all_distinct(misfit => misfit.id)
 }
