@@ -176,6 +176,8 @@ fn worst_of(pits: [Pit], style_count: Size) -> List<Misfit>? {
 
   Suspect { span, saved } = try worst_suspect(pits, style_count)
   proof has_some_blame(pits, style_count, span, span.start)
+
+  // So has its partner, if it has one.
   proof has_some_blame(pits, style_count, span, span.end - 1)
   List.filled_by(Size(span.size()), at => Misfit {
     id: pits[span.start + at].id,
