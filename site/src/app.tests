@@ -1,5 +1,5 @@
 import test_tabs { css, open_tab }
-import ./helpers { sort_fully }
+import ./helpers { choose_from_digs, download_sequence, pin_pair, score, shelves, sort_fully }
 
 with test_tabs
 
@@ -7,6 +7,37 @@ test "the page opens on a jumbled sample" {
   tab = open_tab("/")
   expect tab.count(css(".shelf")) == 13 and tab.count(css(".spindles path")) == 7
   expect tab.texts(css(".style"))[..2] == ["Cord-marked", "Punctate"]
+}
+
+test "README.md's first dig goes as it says" {
+  tab = open_tab("/")
+  choose_from_digs(tab, "Import a table…")
+  tab.type("Name of the dig", "Mill Lane")
+  tab.type(
+    "Table",
+    """
+      Pit,Plain,Painted,Glazed
+      Midden,30,50,20
+      Kiln,90,10,0
+      Well,0,10,90
+      Hearth,60,35,5
+      Ditch,5,45,50
+      """,
+  )
+  tab.click("Import")
+  expect shelves(tab).size == 5 and score(tab) == "58.9%"
+  sort_fully(tab)
+  expect score(tab) == "100.0%"
+  pin_pair(tab, "Kiln", "Well")
+  expect tab.texts(css(".end-label")) == ["Younger", "Older"] and shelves(tab).last() == "Kiln"
+  expect download_sequence(tab)
+    == "Mill Lane, from oldest to youngest / Fit: 100.0% / 1. Kiln / 2. Hearth / 3. Midden / 4. Ditch / 5. Well / Pinned: Kiln before Well"
+  expect tab.downloads()[0].name == "Mill Lane sequence.txt"
+
+  choose_from_digs(tab, "Heron Fen 13 pits, one of them odd")
+  tab.click("Replace")
+  sort_fully(tab)
+  expect tab.texts(css(".loose .name")) == ["Badger Sett"]
 }
 
 test "a pit's counts and sherds are drawn to scale, and stay the same wherever it goes" {
